@@ -1,0 +1,107 @@
+// A section is one line of a block, and can be checked without any other line:
+//
+//   {17,SYMBOLS}
+//
+// After its number and the comma, the symbols stand for these bytes:
+//
+//   4 bytes   the block's id
+//   the rest  the payload
+//   4 bytes   the CRC-32 of the number, as 8 bytes, and of the id and the payload
+//
+// Numbers in bytes have their lowest byte first. Section 0 holds the block's heading. Sections 1
+// and up hold the file, 40 bytes each, with the remainder in the last.
+
+must not panic
+
+import crc
+import ./alphabet { Progress }
+
+pub const opener: u8 = '{'
+pub const closer: u8 = '}'
+
+// With this many bytes of the file, a line has at most 72 columns until section 100,000.
+pub const full_size = 40
+
+// A heading with the longest name needs this much.
+pub const max_payload = 279
+
+// The limit keeps every offset within a Size.
+pub const max_number = 1 << 50
+
+const id_size = 4
+const crc_size = 4
+const max_bytes = id_size + max_payload + crc_size
+
+pub type Number = Int where 0 <= it <= max_number
+pub type BlockId = distinct u32
+pub data Section { block: BlockId, number: Number, payload: [u8] } where payload.size <= max_payload
+
+fn checksum(number: Number, id_and_payload: [u8]) -> u32 {
+  crc.crc32(crc.crc32(0, u64(number).le_bytes()), id_and_payload)
+}
+
+// Appends the section's line, with its line break.
+pub fn Section.write(self, edit text: List<u8>) {
+  var bytes = [u8(0); max_bytes]
+  crc_at = id_size + @payload.size
+  bytes.store_le32(0, u32(@block))
+  bytes[id_size..crc_at].copy_from(@payload)
+  bytes.store_le32(crc_at, checksum(@number, bytes[..crc_at]))
+
+  text.push(opener)
+  text.extend_number(@number, 10)
+  text.push(',')
+  alphabet.pack(bytes[..crc_at + crc_size], edit text)
+  text.extend([closer, '\n'])
+}
+
+// A section that's being read. Its symbols can arrive in pieces of any size.
+pub type Draft {
+  stage: Stage = :number,
+  number: Number = 0,
+  progress: Progress,
+  bytes: [u8; max_bytes],
+}
+
+type Stage = number | bytes | spoiled
+
+pub fn Draft.new() -> Draft { Draft { progress: Progress.new(), bytes: [0; max_bytes] } }
+
+// Starts on another section.
+pub fn Draft.clear(edit self) {
+  @stage = :number
+  @number = 0
+  @progress = Progress.new()
+}
+
+// Whether it has had symbols that no section could begin with.
+pub fn Draft.is_spoiled(self) -> Bool { @stage == :spoiled }
+
+pub fn Draft.add(edit self, symbols: [u8]) {
+  var at = 0
+  while @stage == :number and at < symbols.size {
+    if symbols[at] == ',' {
+      @stage = :bytes
+    } else if symbols[at].to_digit(10) is some(digit)
+        and Number.of(@number * 10 + digit) is some(number) {
+      @number = number
+    } else {
+      @stage = :spoiled
+    }
+
+    at += 1
+  }
+
+  if @stage == :bytes and not @progress.unpack(symbols[at..], edit @bytes) { @stage = :spoiled }
+}
+
+// Returns the section, if the symbols so far make a whole one whose CRC is right.
+pub fn Draft.section(self) -> Section? {
+  if @stage != :bytes or not @progress.is_at_end() { return none }
+  crc_at = @progress.size - crc_size
+  if crc_at < id_size or try @bytes.le32(crc_at) != checksum(@number, @bytes[..crc_at]) {
+    return none
+  }
+
+  Section { block: BlockId(@bytes.load_le32(0)), number: @number, payload: @bytes[id_size..crc_at] }
+}

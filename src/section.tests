@@ -1,0 +1,63 @@
+type Payload = List<u8> where it.size <= max_payload
+
+fn line_of(section: Section) -> List<u8> {
+  var line = List<u8>()
+  section.write(edit line)
+  line
+}
+
+fn symbols_of(section: Section) -> List<u8> { copy line_of(section).trim_chars(ascii_set("\{}\n")) }
+
+fn is_section(symbols: [u8]) -> Bool {
+  var draft = Draft.new()
+  draft.add(symbols)
+  draft.section() is not none
+}
+
+// The expected line was worked out with Python's zlib and base64.
+test "the format of a line" {
+  expect line_of(Section { block: BlockId(0x1234_5678), number: 17, payload: "hello" })
+    == "\{17,k5hv4oLNI6TSDfrqht}\n".bytes
+}
+
+test "a full line has 72 columns at section 99,999" {
+  line = line_of(Section { block: BlockId(0), number: 99_999, payload: [u8(0); full_size] })
+  expect line.trim_end().size == 72
+}
+
+test "a section reads back, wherever it's cut" (
+  id: u32,
+  number: Number,
+  payload: Payload,
+  cut: u8,
+) {
+  section = Section { block: BlockId(id), number, payload }
+  symbols = symbols_of(section)
+  var draft = Draft.new()
+  draft.add(symbols[..cut % symbols.size])
+  draft.add(symbols[cut % symbols.size..])
+  expect draft.section() == section
+}
+
+test "a section with any one symbol changed, lost or added is refused" {
+  symbols = symbols_of(Section { block: BlockId(7), number: 12, payload: "some bytes" })
+  expect is_section(symbols)
+  for at, symbol in symbols {
+    expect not is_section(concat([symbols[..at], symbols[at + 1..]]))
+    for other in "01aZ,?".bytes {
+      expect not is_section(concat([symbols[..at + 1], [other], symbols[at + 1..]]))
+      if other != symbol {
+        expect not is_section(concat([symbols[..at], [other], symbols[at + 1..]]))
+      }
+    }
+  }
+}
+
+test "the longest payload fits, and a longer one or a huge number spoils a draft" {
+  longest = Section { block: BlockId(7), number: max_number, payload: [u8(9); max_payload] }
+  expect is_section(symbols_of(longest))
+
+  var draft = Draft.new()
+  draft.add(each(symbols_of(longest) + ['0'], copy "{max_number + 1},".bytes, copy "1a".bytes))
+  expect draft.is_spoiled()
+}
