@@ -1,0 +1,44 @@
+// Turns a file into the lines of a block.
+import io
+import ./heading { FileSize, Heading, digest_of }
+import ./section { BlockId, Section, full_size }
+
+const sections_per_read = 800
+
+// Passes the block's lines to `add`. The file is read twice, since each line has the block's id,
+// and that depends on all of the file.
+pub fn encode(file: io.File, name: [u8], add: fn([u8]) fails io.Error) {
+  file.fail_if_changed(() => {
+    heading = describe(file, name)
+    block = heading.block_id()
+    var text = List<u8>(), buffer = [u8(0); sections_per_read * full_size]
+    Section { block, number: 0, payload: heading.payload() }.write(edit text)
+    add(text)
+
+    for at in 0..heading.size by buffer.size {
+      edit bytes = buffer[..min(buffer.size, heading.size - at)]
+      if file.read_at(at, edit bytes) < bytes.size { fail file.error(:changed) }
+      text.clear()
+      write_sections(block, at / full_size + 1, bytes, edit text)
+      add(text)
+    }
+  })
+}
+
+// Reads a whole file, to make its heading.
+pub fn describe(file: io.File, name: [u8]) -> Heading {
+  var size: FileSize = 0
+  digest = digest_of(add => file.read_with(bytes => {
+    size = FileSize.of(size + bytes.size) else fail file.error(:too_large)
+    add(bytes)
+  }))
+
+  Heading.new(size, digest, name)
+}
+
+fn write_sections(block: BlockId, first_number: Int, bytes: [u8], edit text: List<u8>) {
+  for at in 0..bytes.size by full_size {
+    payload = bytes[at..min(at + full_size, bytes.size)]
+    Section { block, number: first_number + at / full_size, payload }.write(edit text)
+  }
+}
