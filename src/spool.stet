@@ -1,0 +1,41 @@
+// Holds the sections' bytes on disk until the input has ended, since any block may still get a
+// section until then. They go in and come out through one small buffer.
+import file_changes
+import io
+
+const buffer_size = 32 * 1024
+
+pub type Spool { file: io.File, file_size: Size = 0, buffer: [u8; buffer_size], buffered: Int = 0 }
+  where 0 <= buffered <= buffer_size
+
+// The file has no name, so it's gone when the program ends, however that happens.
+pub fn Spool.new(folder: Path) -> Spool {
+  Spool { file: file_changes.create_unnamed(folder), buffer: [0; buffer_size] }
+}
+
+// Returns the offset at which the bytes can be read back.
+pub fn Spool.add(edit self, bytes: [u8]) -> Size {
+  require bytes.size <= buffer_size
+
+  if @buffered + bytes.size > buffer_size { @flush() }
+  at = @file_size + @buffered
+  @buffer[@buffered..@buffered + bytes.size].copy_from(bytes)
+  @buffered += bytes.size
+  at
+}
+
+// Passes the `size` bytes at this offset to `add`, a bufferful at a time.
+pub fn Spool.read_with<E>(edit self, at: Size, size: Size, add: fn([u8]) fails E | io.Error) {
+  if @buffered > 0 { @flush() }
+  for done in 0..size by buffer_size {
+    edit bytes = @buffer[..min(buffer_size, size - done)]
+    if @file.read_at(at + done, edit bytes) < bytes.size { fail @file.error(:changed) }
+    add(bytes)
+  }
+}
+
+fn Spool.flush(edit self) {
+  @file.write_at(@file_size, @buffer[..@buffered])
+  @file_size += @buffered
+  @buffered = 0
+}
