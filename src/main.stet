@@ -1,31 +1,58 @@
 import cli
 import io
 import system
+import ./decode { Decoder }
 import ./encode
+import ./report
 
-// Turns files into lines that survive mail and chat.
+// Turns files into lines that survive mail and chat, and recovers them.
 data Options { command: Command }
 
 type Command =
   | encode(file: cli.File)  // print a file as a block of lines
+  // recover the files in messages, or in standard input
+  | decode(messages: List<cli.FileOrDash>, Decode)
+
+data Decode {
+  into: cli.File?,  // where to save them, if not in the current folder
+}
 
 Options is cli.Cli { command as "COMMAND" }
+Decode is cli.Cli { into as "--into FOLDER" }
 
+const exit_damaged: u8 = 1
 const exit_trouble: u8 = 2
 
-fn print_block(file: cli.File) {
+fn print_block(file: cli.File) -> u8 {
   path = system.raw_name_bytes(file.setting().path_text())
   (before, after) = path.cut_last('/')
   opened = io.open(file.path())
   io.with_stdout(add => encode.encode(opened, after else before, add))
+  0
+}
+
+fn recover_files(messages: [cli.FileOrDash], into: cli.File?) -> u8 {
+  var decoder = Decoder.new(if into is some(folder) { folder.path() } else { "." })
+  if messages.is_empty() { decoder.read(io.stdin()) }
+  for message in messages { decoder.read(io.reader_or_stdin(message.path())) }
+
+  // The report is printed last, so that a closed pipe can't stop a file from being saved.
+  var lines = List<Text>(), has_damage = false
+  decoder.finish((id, heading, outcome) => {
+    lines.push(report.line(id, heading, outcome))
+    if outcome is :damaged(_) { has_damage = true }
+  })
+
+  if lines.is_empty() { return io.report(exit_damaged, "armor: no block was found") }
+  for line in lines { Console.print(line) }
+  if has_damage { exit_damaged } else { 0 }
 }
 
 fn run(command: Command) -> u8 {
   match command {
     :encode(file) => print_block(file)
+    :decode(messages, options) => recover_files(messages, options.into)
   }
-
-  0
 }
 
 fn main() -> u8 {

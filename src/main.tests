@@ -1,5 +1,5 @@
 // These tests run the real main on a simulated machine.
-import server/scenarios { CommandResult, run_command, start_command, write_file }
+import server/scenarios { CommandResult, read_file, run_command, start_command, write_file }
 
 const note =
   "Meet me by the old clock at noon, and bring the blue umbrella. Tell nobody, not even Bo.\n"
@@ -51,5 +51,69 @@ test "a reader that goes away ends the tool with 141" with scenarios {
     process = start_command("encode docs/note.txt")
     process.close_output()
     expect process.wait_for_exit(1m) == 141
+  })
+}
+
+fn decode_text(text: Str) -> CommandResult { run_command("decode --into out", input: text) }
+
+fn damaged(line: Str) -> CommandResult {
+  CommandResult { exit_code: 1, stdout: "damaged: {line}\n" }
+}
+
+test "a file is recovered from a reply" with scenarios {
+  with_tool(() => {
+    quoted = note_lines.map(line => "> {line.first_bytes(15)}\n> {line.last_bytes(line.size - 15)}")
+    expect decode_text("Ann wrote:\n> Here it is.\n{quoted.join("\n\nReally?\n")}\nThanks!")
+      == CommandResult { stdout: "whole: note.txt\n" }
+    expect read_file("out/note.txt") == note
+  })
+}
+
+test "a block may be spread over several messages, and goes in the current folder" with scenarios {
+  with_tool(() => {
+    write_file("first", note_lines[2..].join("\n"))
+    write_file("last", note_lines[1])
+    expect run_command("decode first - last", input: note_lines[0])
+      == CommandResult { stdout: "whole: note.txt\n" }
+    expect read_file("note.txt") == note
+  })
+}
+
+test "missing sections are listed, and no file is written" with scenarios {
+  with_tool(() => {
+    for (kept, report) in [
+      ("012", "note.txt: missing section 3"),
+      ("02", "note.txt: missing sections 1, 3"),
+      ("0", "note.txt: missing sections 1-3"),
+      ("123", "block 3793dffd: missing section 0, and any after 3"),
+      ("2", "block 3793dffd: missing sections 0, 1, and any after 2"),
+    ] {
+      text = kept.bytes.map(digit => note_lines[digit - '0']).join("\n")
+      expect decode_text(text) == damaged(report)
+      expect read_file("out/note.txt") is none
+    }
+  })
+}
+
+test "text with no block, and a message that can't be read" with scenarios {
+  with_tool(() => {
+    expect decode_text("Hello \{there}.")
+      == CommandResult { exit_code: 1, stderr: "armor: no block was found\n" }
+    expect run_command("decode x")
+      == CommandResult { exit_code: 2, stderr: "armor: \"x\": no such file or folder\n" }
+  })
+}
+
+test "a file that's there is never replaced, and the same one isn't saved twice" with scenarios {
+  with_tool(() => {
+    write_file("out/note.txt", note.replace("noon", "five"))
+    write_file("out/3793dffd-note.txt/inner", "a folder has the next name")
+    for _ in 0..2 {
+      expect decode_text(note_block)
+        == CommandResult { stdout: "whole: note.txt: saved as 3793dffd-2-note.txt\n" }
+    }
+
+    expect read_file("out/note.txt") == note.replace("noon", "five")
+    expect read_file("out/3793dffd-2-note.txt") == note
   })
 }

@@ -1,0 +1,104 @@
+// Gathers the blocks in some text, and saves the files of those that are whole.
+import file_changes
+import io
+import ./block { Block, Damage }
+import ./encode
+import ./file_name { FileName }
+import ./heading { Heading, digest_of }
+import ./scanner { Scanner }
+import ./section { BlockId, Section }
+import ./spool { Spool }
+
+pub type Outcome = saved(FileName) | damaged(Damage)
+
+// The blocks are in the order in which they first appeared.
+pub type Decoder { folder: io.Folder, scanner: Scanner, spool: Spool, blocks: Map<BlockId, Block> }
+
+pub fn Decoder.new(folder: Path) -> Decoder {
+  opened = io.Folder.open_or_create(folder)
+  Decoder { folder: opened, scanner: Scanner.new(), spool: Spool.new(folder), blocks: Map() }
+}
+
+// Reads one message. A block may go on in a later one.
+pub fn Decoder.read(edit self, take message: io.Reader) {
+  while message.fill(1) > 0 {
+    @scan(message.buffered())
+    message.skip(message.buffered().size)
+  }
+
+  @scan("\n")
+}
+
+fn Decoder.scan(edit self, chunk: [u8]) {
+  @scanner.feed(chunk, section => {
+    add_section(
+      section,
+      edit @blocks.get_or_insert_by(section.block, () => Block.new()),
+      edit @spool,
+    )
+  })
+}
+
+fn add_section(section: Section, edit block: Block, edit spool: Spool) {
+  if section.number > 0 {
+    block.add_section(section.number, section.payload.size, spool.add(section.payload))
+  } else if heading.parse(section.payload) is some(parsed) {
+    block.add_heading(parsed)
+  }
+}
+
+// Saves each whole block, and tells `report` what became of every block.
+pub fn Decoder.finish(edit self, report: fn(BlockId, read Heading?, Outcome)) {
+  for id, block in @blocks {
+    report(id, block.heading(), recover(id, block, edit @spool, @folder))
+  }
+}
+
+fn recover(id: BlockId, block: Block, edit spool: Spool, folder: io.Folder) -> Outcome {
+  if block.damage() is some(damage) { return :damaged(damage) }
+  heading = block.heading() else panic("a block with no heading is damaged")
+  if not has_digest(block, heading, edit spool) { return :damaged(:wrong_digest) }
+
+  // A file that's there already is never replaced. If it's this very file, the work is done.
+  wanted = file_name.safe(heading.name)
+  var taken: Size = 0
+  loop {
+    name = file_name.alternative(wanted, id, taken)
+    if save_new(block, edit spool, folder, name) { return :saved(name) }
+    if holds_same_file(folder, name, heading) {
+      folder.sync_all([name, ""])  // The run that saved it may have been killed before it synced.
+      return :saved(name)
+    }
+
+    taken += 1
+  }
+}
+
+fn has_digest(block: Block, heading: Heading, edit spool: Spool) -> Bool {
+  digest = digest_of(add => block.each_piece((at, size) => spool.read_with(at, size, add)))
+  digest == heading.digest
+}
+
+// The file appears whole or not at all. Returns false if the name is taken.
+fn save_new(block: Block, edit spool: Spool, folder: io.Folder, name: FileName) -> Bool {
+  if folder.exists(name) { return false }
+  options = file_changes.SaveOptions { mode: 0o666, overwrite: :nothing }
+  file_changes.save_many((edit batch) => {
+    batch.stage(folder, name, options, add => {
+      block.each_piece((at, size) => spool.read_with(at, size, add))
+    })
+
+    batch.commit()
+  }) catch io.Error { reason: :exists, .. } {
+    return false
+  }
+
+  true
+}
+
+fn holds_same_file(folder: io.Folder, name: FileName, heading: Heading) -> Bool {
+  stat = folder.stat(name) else return false
+  if stat.kind != :file or stat.size != heading.size { return false }
+  file = folder.open(name) catch io.Error { reason: :denied, .. } { return false }
+  encode.describe(file, heading.name) == heading
+}
