@@ -3,25 +3,8 @@
 must not panic
 
 import ./alphabet { symbol_set }
-import ./section { Draft, Section, closer, opener }
-
-// A mark is any byte that has no other class, so it covers punctuation and all that isn't ASCII.
-type Class = symbol | blank | line_end | mark | open | close
-
-const classes = class_table()
-
-fn class_table() -> [Class; 256] {
-  var by_byte = [Class.mark; 256]
-  for byte in 0..128 {
-    if symbol_set.has(u8(byte)) { by_byte[byte] = :symbol }
-  }
-
-  for byte in " \t".bytes { by_byte[byte] = :blank }
-  for byte in "\r\n".bytes { by_byte[byte] = :line_end }
-  by_byte[opener] = :open
-  by_byte[closer] = :close
-  by_byte
-}
+import ./byte_class { Class, class_of }
+import ./section { Draft, Section, opener }
 
 type State = chatter | body
 type Action = skip_chatter | begin_section | read_symbols | drop | try_to_close
@@ -43,7 +26,7 @@ pub fn Scanner.feed<E>(edit self, chunk: [u8], found: fn(Section) fails E) {
   var at = 0
   while at < chunk.size {
     var next = at + 1
-    match action(@state, classes[chunk[at]]) {
+    match action(@state, class_of(chunk[at])) {
       :skip_chatter => next += chunk[next..].find_or_end(opener)
       :begin_section => {
         @draft.clear()

@@ -1,0 +1,27 @@
+// Sorts the bytes of a text into the classes that the scanner tells apart.
+
+must not panic
+
+import ./alphabet { symbol_set }
+import ./section { closer, opener }
+
+// A mark is any byte that has no other class, so it covers punctuation and all that isn't ASCII.
+// A run of symbols is called a word.
+pub type Class = symbol | blank | line_end | mark | open | close
+
+const classes = class_table()
+
+fn class_table() -> [Class; 256] {
+  var by_byte = [Class.mark; 256]
+  for byte in 0..128 {
+    if symbol_set.has(u8(byte)) { by_byte[byte] = :symbol }
+  }
+
+  for byte in " \t".bytes { by_byte[byte] = :blank }
+  for byte in "\r\n".bytes { by_byte[byte] = :line_end }
+  by_byte[opener] = :open
+  by_byte[closer] = :close
+  by_byte
+}
+
+pub fn class_of(byte: u8) -> Class { classes[byte] }
