@@ -1,50 +1,161 @@
-// Finds sections in a stream of text, which may arrive in chunks that are cut anywhere.
+// Finds sections in a stream of text, which may arrive in chunks that are cut anywhere. It has a
+// fixed size, and keeps nothing of the text but the start of the current line.
 
 must not panic
 
 import ./alphabet { symbol_set }
 import ./byte_class { Class, class_of }
-import ./section { Draft, Section, opener }
+import ./prefix { Prefix, Token, empty_word, mark_token, max_prefix, word_token }
+import ./readings { Position, Readings }
+import ./section { Section, opener }
 
-type State = chatter | body
-type Action = skip_chatter | begin_section | read_symbols | drop | try_to_close
-
-table action(state: State, class: Class) -> Action {
-  _        | :open                        => :begin_section
-  :chatter | _                            => :skip_chatter
-  :body    | :symbol                      => :read_symbols
-  :body    | :blank or :line_end or :mark => :drop
-  :body    | :close                       => :try_to_close
+// In every state but the first, a section is open.
+table State   | position: Position {
+  chatter     | :aside
+  first_line  | :expected
+  prefix      | :aside     // at the start of a later line, which matches the prefix so far
+  first_word  | :expected  // just past the prefix
+  later_words | :later
+  aside       | :aside  // on a later line that turned out to lack the prefix
 }
 
-pub type Scanner { state: State = :chatter, draft: Draft }
+type Action =
+  | begin_section
+  | begin_line
+  | skip_chatter
+  | read_symbols
+  | drop_blank
+  | drop_mark
+  | close
 
-pub fn Scanner.new() -> Scanner { Scanner { draft: Draft.new() } }
+table action(state: State, class: Class) -> Action {
+  _        | :open     => :begin_section
+  _        | :line_end => :begin_line
+  :chatter | _         => :skip_chatter
+  _        | :symbol   => :read_symbols
+  _        | :blank    => :drop_blank
+  _        | :mark     => :drop_mark
+  _        | :close    => :close
+}
+
+const chatter_ends = ascii_set_where(byte => byte == opener or class_of(byte) == :line_end)
+
+pub type Scanner {
+  state: State = :chatter,
+  readings: Readings,
+  prefix: Prefix,
+  word: Token? = none,     // the word that's being read. Its token is only worked out in a prefix.
+  line: [u8; max_prefix],  // what earlier chunks had of the current line
+  line_size: Int = 0,
+  may_learn: Bool = true,  // no section has begun or ended on this line
+} where 0 <= line_size <= max_prefix
+
+pub fn Scanner.new() -> Scanner {
+  Scanner { readings: Readings.new(), prefix: Prefix.new(), line: [0; max_prefix] }
+}
 
 // Calls `found` with each section that ends in this chunk.
 pub fn Scanner.feed<E>(edit self, chunk: [u8], found: fn(Section) fails E) {
-  var at = 0
+  var at = 0, line_at = 0
   while at < chunk.size {
+    invariant 0 <= line_at <= at
+
+    class = class_of(chunk[at])
+    if class != :symbol and @word.take() is some(word) { @end_word(word, class) }
+
     var next = at + 1
-    match action(@state, class_of(chunk[at])) {
-      :skip_chatter => next += chunk[next..].find_or_end(opener)
-      :begin_section => {
-        @draft.clear()
-        @state = :body
+    match action(@state, class) {
+      :begin_section => @begin_section(chunk[line_at..at])
+      :begin_line => {
+        @begin_line()
+        line_at = next
       }
+      :skip_chatter => next += chunk[next..].find_in_or_end(chatter_ends)
       :read_symbols => {
         next = chunk.skip(next, symbol_set)
-        @draft.add(chunk[at..next])
-        if @draft.is_spoiled() { @state = :chatter }
+        @read_symbols(chunk[at..next])
       }
-      :drop => {}
+      :drop_blank => {}
+      :drop_mark => @drop_mark(chunk[at])
       // Some people quote with a closing brace, so it's only a mark unless the CRC is right.
-      :try_to_close => if @draft.section() is some(section) {
+      :close => if @readings.section() is some(section) {
         @state = :chatter
+        @may_learn = false
         found(section)
+      } else {
+        @drop_mark(chunk[at])
       }
     }
 
     at = next
+  }
+
+  @keep_line(chunk[line_at..])
+}
+
+// The prefix is learned from what stands before a section. But if lines were joined, that may be
+// another section, and then the block keeps the prefix that it had.
+fn Scanner.begin_section(edit self, before: [u8]) {
+  if @may_learn {
+    @keep_line(before)
+    @prefix.learn(@line[..@line_size])
+    @may_learn = false
+  }
+
+  @readings.begin_section()
+  @state = :first_line
+}
+
+fn Scanner.keep_line(edit self, more: [u8]) {
+  size = min(more.size, max_prefix - @line_size)
+  @line[@line_size..@line_size + size].copy_from(more[..size])
+  @line_size += size
+}
+
+fn Scanner.begin_line(edit self) {
+  @line_size = 0
+  @may_learn = true
+  if @state == :chatter or @readings.are_spoiled() {
+    @state = :chatter
+    return
+  }
+
+  @readings.begin_line()
+  @prefix.begin_line()
+  @state = if @prefix.is_matched() { :first_word } else { :prefix }
+}
+
+fn Scanner.read_symbols(edit self, symbols: [u8]) {
+  @readings.add(symbols)
+  so_far = @word else empty_word
+  @word = if @state == :prefix { word_token(so_far, symbols) } else { so_far }
+}
+
+fn Scanner.end_word(edit self, word: Token, follower: Class) {
+  position = @state.position
+  var is_label = follower == :mark
+  if @state == :prefix {
+    // A word that ends its line or its section is data, even if it looks like the prefix.
+    is_prefix = follower is :blank | :mark and @prefix.accept(word)
+    @follow_prefix(is_prefix)
+    if is_prefix { is_label = true }
+  } else if @state == :first_word {
+    @state = :later_words
+  }
+
+  @readings.end_word(position, is_label)
+}
+
+fn Scanner.drop_mark(edit self, mark: u8) {
+  if @state == :prefix { @follow_prefix(@prefix.accept(mark_token(mark))) }
+}
+
+fn Scanner.follow_prefix(edit self, has_matched: Bool) {
+  @state = if not has_matched {
+    :aside
+  } else if @prefix.is_matched() {
+    :first_word
+  } else {
+    :prefix
   }
 }

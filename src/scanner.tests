@@ -89,3 +89,137 @@ test "a line that's cut short is lost, and the next is still found" {
     expect scan(first.first_bytes(size) + text_of(sections[1..])) == sections[1..]
   }
 }
+
+// Cuts each line that's longer than the width, as `fold` does.
+fn fold(text: Str, width: Int) -> Text {
+  text.lines().flat_map(line => line.bytes.chunks(width).map(part => part.utf8_lossy())).join("\n")
+}
+
+// Fills lines with whole words, and takes no notice of quote marks.
+fn refill(text: Str, width: Int) -> Text {
+  var filled = "", column = 0
+  for word in text.words() {
+    is_full = column + 1 + word.size > width
+    filled.add("{if is_full { "\n" } else { " " }}{word}")
+    column = if is_full { word.size } else { column + 1 + word.size }
+  }
+
+  filled
+}
+
+// An N in the prefix stands for the line's number.
+fn quote(text: Str, prefix: Str) -> Text {
+  var quoted = ""
+  for i, line in text.lines() { quoted.add("{prefix.replace("N", "{i}")}{line}\n") }
+  quoted
+}
+
+table Quote | prefix: Str {
+  plain     | "> "
+  tight     | ">"
+  name      | "Ann> "
+  initial   | "  A>"
+  accented  | "Zoë> "
+  full_name | "Ann Lee | "
+  chat      | "[12:N] <ann> "
+  log       | "2027-01-06T09:N:00Z\tann\t"
+  numbered  | "  N\t"
+  comment   | "rem "
+  question  | "? "
+}
+
+type Width = Int where 1 <= it <= 90
+
+test "lines that were cut and then quoted lose their prefixes" (
+  seed: u32,
+  width: Width,
+  is_joined: Bool,
+  quotes: List<Quote>,
+  chunk_size: u8,
+) {
+  var rng = random.new(seed)
+  sections = random_sections(edit rng)
+  var text = text_of(sections)
+  text = fold(if is_joined { text.replace("\n", "") } else { text }, width)
+  for style in quotes.first_items(4) { text = quote(text, style.prefix) }
+  expect scan("Hello \{you,\n{text}Bye", Int(chunk_size) + 1) == sections
+}
+
+test "a piece of a line may have just the outer part of the prefix" (
+  seed: u32,
+  inner: Quote,
+  width: Width,
+  outer: Quote,
+) {
+  var rng = random.new(seed)
+  sections = random_sections(edit rng)
+  expect scan(quote(fold(quote(text_of(sections), inner.prefix), width), outer.prefix)) == sections
+}
+
+type Reply = plain | tight | name | initials | speaker
+type Handling = quote(Reply) | refill(Width) | fold(Width)
+
+table prefix_of(reply: Reply) -> Str {
+  :plain    => "> "
+  :tight    => ">"
+  :name     => "Ann> "
+  :initials => " JD> "
+  :speaker  => "<bo> "
+}
+
+fn count_names(text: Str) -> Int { text.count("Ann>") + text.count("JD>") + text.count("bo>") }
+
+test "a block survives a thread of replies" (seed: u32, thread: List<Handling>, chunk_size: u8) {
+  var rng = random.new(seed)
+  sections = random_sections(edit rng)
+  var text = text_of(sections), has_cut_name = false
+  for step in thread.first_items(8) {
+    names = count_names(text)
+    text = match step {
+      :quote(reply) => quote(text, prefix_of(reply))
+      :refill(width) => refill(text, width)
+      :fold(width) => fold(text, width)
+    }
+
+    if count_names(text) < names { has_cut_name = true }
+  }
+
+  // The letters of a name that's been cut in two can't be told from data, so sections may be lost.
+  found = scan(text, Int(chunk_size) + 1)
+  expect found == sections.filter(section => not has_cut_name or found.has(section))
+}
+
+test "a name that's cut in two loses the section that it's inside, and no other" {
+  var rng = random.new(0)
+  sections = random_sections(edit rng)
+  expect scan(fold(quote(fold(text_of(sections), 1), " JD> "), 1)) == []
+
+  text = text_of(sections).replace("\{9,", "\{9, J\nD> ").replace("\{11,", "J\nD> \{11,")
+  expect scan(text) == sections.filter(section => section.0 != 9)
+}
+
+test "a reply in the middle of a cut line is left out" {
+  var rng = random.new(1)
+  sections = random_sections(edit rng)
+  (prefix, reply) = each(
+    ("> ", "ok"),
+    ("> > ", "> What's this, then?"),
+    ("Ann> ", "\nBo> Thanks\n"),
+    ("[12:N] <ann> ", "[12:30] <bo> lol"),
+    ("> ", "> No, thanks!"),
+    ("", "Ann — Today at 12:03"),
+  )
+  lines = quote(fold(text_of(sections), 30), prefix).lines().map(line => "{line}")
+  for at in 0..lines.size {
+    expect scan((lines[..at] + [copy reply] + lines[at..]).join("\n")) == sections
+  }
+}
+
+test "data that looks like the prefix is kept" {
+  var rng = random.new(1)
+  sections = random_sections(edit rng)[..1]
+  line = text_of(sections)
+  piece = line.first_bytes(13).last_bytes(3)
+  expect scan("{piece}> {line.first_bytes(10)}\n{piece}> {line.last_bytes(line.size - 13)}")
+    == sections
+}

@@ -56,52 +56,51 @@ pub fn Section.write(self, edit text: List<u8>) {
 }
 
 // A section that's being read. Its symbols can arrive in pieces of any size.
-pub type Draft {
-  stage: Stage = :number,
-  number: Number = 0,
-  progress: Progress,
-  bytes: [u8; max_bytes],
-}
+pub type Draft { pub readonly place: Place, bytes: [u8; max_bytes] }
+
+// How far a draft has got.
+pub type Place { stage: Stage = :number, number: Number = 0, progress: Progress }
 
 type Stage = number | bytes | spoiled
 
-pub fn Draft.new() -> Draft { Draft { progress: Progress.new(), bytes: [0; max_bytes] } }
+pub fn Place.start() -> Place { Place { progress: Progress.new() } }
 
-// Starts on another section.
-pub fn Draft.clear(edit self) {
-  @stage = :number
-  @number = 0
-  @progress = Progress.new()
-}
+pub fn Draft.new() -> Draft { Draft { place: Place.start(), bytes: [0; max_bytes] } }
+
+// Forgets the symbols that were added since it was at this place.
+pub fn Draft.rewind(edit self, earlier: Place) { @place = earlier }
 
 // Whether it has had symbols that no section could begin with.
-pub fn Draft.is_spoiled(self) -> Bool { @stage == :spoiled }
+pub fn Draft.is_spoiled(self) -> Bool { @place.stage == :spoiled }
 
 pub fn Draft.add(edit self, symbols: [u8]) {
+  edit place = @place
   var at = 0
-  while @stage == :number and at < symbols.size {
-    if symbols[at] == ',' {
-      @stage = :bytes
-    } else if symbols[at].to_digit(10) is some(digit)
-        and Number.of(@number * 10 + digit) is some(number) {
-      @number = number
-    } else {
-      @stage = :spoiled
-    }
-
+  while place.stage == :number and at < symbols.size {
+    place.add_to_number(symbols[at])
     at += 1
   }
 
-  if @stage == :bytes and not @progress.unpack(symbols[at..], edit @bytes) { @stage = :spoiled }
+  if place.stage == :bytes and not place.progress.unpack(symbols[at..], edit @bytes) {
+    place.stage = :spoiled
+  }
+}
+
+fn Place.add_to_number(edit self, symbol: u8) {
+  if symbol == ',' {
+    @stage = :bytes
+  } else if symbol.to_digit(10) is some(digit) and Number.of(@number * 10 + digit) is some(number) {
+    @number = number
+  } else {
+    @stage = :spoiled
+  }
 }
 
 // Returns the section, if the symbols so far make a whole one whose CRC is right.
 pub fn Draft.section(self) -> Section? {
-  if @stage != :bytes or not @progress.is_at_end() { return none }
-  crc_at = @progress.size - crc_size
-  if crc_at < id_size or try @bytes.le32(crc_at) != checksum(@number, @bytes[..crc_at]) {
-    return none
-  }
-
-  Section { block: BlockId(@bytes.load_le32(0)), number: @number, payload: @bytes[id_size..crc_at] }
+  Place { stage, number, progress } = @place
+  crc_at = progress.size - crc_size
+  if stage != :bytes or not progress.is_at_end() or crc_at < id_size { return none }
+  if try @bytes.le32(crc_at) != checksum(number, @bytes[..crc_at]) { return none }
+  Section { block: BlockId(@bytes.load_le32(0)), number, payload: @bytes[id_size..crc_at] }
 }
