@@ -1,6 +1,7 @@
 // Gathers the blocks in some text, and saves the files of those that are whole.
 import file_changes
 import io
+import sha256
 import ./block { Block, Damage }
 import ./encode
 import ./file_name { FileName }
@@ -30,13 +31,13 @@ pub fn Decoder.read(edit self, take message: io.Reader) {
 }
 
 fn Decoder.scan(edit self, chunk: [u8]) {
-  @scanner.feed(chunk, section => {
-    add_section(
-      section,
-      edit @blocks.get_or_insert_by(section.block, () => Block.new()),
-      edit @spool,
-    )
-  })
+  var at = 0
+  while at < chunk.size {
+    at += @scanner.read(chunk[at..])
+    section = @scanner.section() else continue
+    edit block = @blocks.get_or_insert_by(section.block, () => Block.new())
+    add_section(section, edit block, edit @spool)
+  }
 }
 
 fn add_section(section: Section, edit block: Block, edit spool: Spool) {
@@ -75,8 +76,9 @@ fn recover(id: BlockId, block: Block, edit spool: Spool, folder: io.Folder) -> O
 }
 
 fn has_digest(block: Block, heading: Heading, edit spool: Spool) -> Bool {
-  digest = digest_of(add => block.each_piece((at, size) => spool.read_with(at, size, add)))
-  digest == heading.digest
+  var hash = sha256.Sha256.new()
+  block.each_piece((at, size) => spool.read_with(at, size, bytes => hash.add(bytes)))
+  digest_of(hash) == heading.digest
 }
 
 // The file appears whole or not at all. Returns false if the name is taken.

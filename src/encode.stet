@@ -1,5 +1,6 @@
 // Turns a file into the lines of a block.
 import io
+import sha256
 import ./heading { FileSize, Heading, digest_of }
 import ./section { BlockId, Section, full_size }
 
@@ -27,13 +28,13 @@ pub fn encode(file: io.File, name: [u8], add: fn([u8]) fails io.Error) {
 
 // Reads a whole file, to make its heading.
 pub fn describe(file: io.File, name: [u8]) -> Heading {
-  var size: FileSize = 0
-  digest = digest_of(add => file.read_with(bytes => {
+  var size: FileSize = 0, hash = sha256.Sha256.new()
+  file.read_with(bytes => {
     size = FileSize.of(size + bytes.size) else fail file.error(:too_large)
-    add(bytes)
-  }))
+    hash.add(bytes)
+  })
 
-  Heading.new(size, digest, name)
+  Heading.new(size, digest_of(hash), name)
 }
 
 fn write_sections(block: BlockId, first_number: Int, bytes: [u8], edit text: List<u8>) {

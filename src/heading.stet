@@ -26,10 +26,7 @@ pub fn Heading.new(size: FileSize, digest: Digest, name: [u8]) -> Heading {
   Heading { size, digest, name: copy name[..min(name.size, max_name)] }
 }
 
-// Returns the digest of the bytes that `fill` adds.
-pub fn digest_of<E>(fill: fn(fn([u8])) fails E) -> Digest {
-  var hash = sha256.Sha256.new()
-  fill(bytes => hash.add(bytes))
+pub fn digest_of(hash: sha256.Sha256) -> Digest {
   var digest = [u8(0); digest_size]
   digest.copy_from(hash.digest()[..digest_size])
   digest

@@ -79,7 +79,15 @@ pub fn Readings.are_spoiled(self) -> Bool {
   @by_way[..@count].all(reading => reading.draft.is_spoiled())
 }
 
-// Returns the section, if any reading makes a whole one.
+// Closes the first reading that makes a whole section, and returns whether there was one.
+pub fn Readings.close(edit self) -> Bool {
+  for edit reading in @by_way[..@count] {
+    if reading.draft.close() { return true }
+  }
+
+  false
+}
+
 pub fn Readings.section(self) -> Section? {
   for reading in @by_way[..@count] {
     if reading.draft.section() is some(section) { return section }

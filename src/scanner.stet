@@ -48,14 +48,26 @@ pub type Scanner {
   line: [u8; max_prefix],  // what earlier chunks had of the current line
   line_size: Int = 0,
   may_learn: Bool = true,  // no section has begun or ended on this line
+  has_section: Bool = false,
 } where 0 <= line_size <= max_prefix
 
 pub fn Scanner.new() -> Scanner {
   Scanner { readings: Readings.new(), prefix: Prefix.new(), line: [0; max_prefix] }
 }
 
-// Calls `found` with each section that ends in this chunk.
-pub fn Scanner.feed<E>(edit self, chunk: [u8], found: fn(Section) fails E) {
+// Returns the section that the last `read` stopped at, if it stopped at one.
+pub fn Scanner.section(self) -> Section? {
+  if @has_section { @readings.section() } else { none }
+}
+
+// Reads as far as the end of the next section, or else all of the chunk, and returns the number of
+// bytes that it read.
+pub fn Scanner.read(edit self, chunk: [u8]) -> Size {
+  claim result <= chunk.size and (result > 0 or chunk.is_empty())
+  claim never allocates
+  claim terminates
+
+  @has_section = false
   var at = 0, line_at = 0
   while at < chunk.size {
     invariant 0 <= line_at <= at
@@ -78,10 +90,11 @@ pub fn Scanner.feed<E>(edit self, chunk: [u8], found: fn(Section) fails E) {
       :drop_blank => {}
       :drop_mark => @drop_mark(chunk[at])
       // Some people quote with a closing brace, so it's only a mark unless the CRC is right.
-      :close => if @readings.section() is some(section) {
+      :close => if @readings.close() {
         @state = :chatter
         @may_learn = false
-        found(section)
+        @has_section = true
+        return next
       } else {
         @drop_mark(chunk[at])
       }
@@ -91,6 +104,7 @@ pub fn Scanner.feed<E>(edit self, chunk: [u8], found: fn(Section) fails E) {
   }
 
   @keep_line(chunk[line_at..])
+  chunk.size
 }
 
 // The prefix is learned from what stands before a section. But if lines were joined, that may be

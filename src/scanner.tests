@@ -25,7 +25,11 @@ fn text_of(sections: Sections) -> Text {
 fn scan(text: [u8], chunk_size: Int = 4096) -> Sections {
   var scanner = Scanner.new(), found = Sections()
   for chunk in text.chunks(chunk_size) {
-    scanner.feed(chunk, section => found.push((section.number, copy section.payload)))
+    var at = 0
+    while at < chunk.size {
+      at += scanner.read(chunk[at..])
+      if scanner.section() is some(section) { found.push((section.number, copy section.payload)) }
+    }
   }
 
   found

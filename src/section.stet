@@ -61,7 +61,7 @@ pub type Draft { pub readonly place: Place, bytes: [u8; max_bytes] }
 // How far a draft has got.
 pub type Place { stage: Stage = :number, number: Number = 0, progress: Progress }
 
-type Stage = number | bytes | spoiled
+type Stage = number | bytes | spoiled | closed
 
 pub fn Place.start() -> Place { Place { progress: Progress.new() } }
 
@@ -96,11 +96,21 @@ fn Place.add_to_number(edit self, symbol: u8) {
   }
 }
 
-// Returns the section, if the symbols so far make a whole one whose CRC is right.
-pub fn Draft.section(self) -> Section? {
+// Ends the draft and returns true, if the symbols so far make a whole section whose CRC is right.
+pub fn Draft.close(edit self) -> Bool {
   Place { stage, number, progress } = @place
   crc_at = progress.size - crc_size
-  if stage != :bytes or not progress.is_at_end() or crc_at < id_size { return none }
-  if try @bytes.le32(crc_at) != checksum(number, @bytes[..crc_at]) { return none }
-  Section { block: BlockId(@bytes.load_le32(0)), number, payload: @bytes[id_size..crc_at] }
+  is_whole = stage == :bytes
+    and progress.is_at_end()
+    and id_size <= crc_at <= id_size + max_payload
+    and @bytes.load_le32(crc_at) == checksum(number, @bytes[..crc_at])
+  if is_whole { @place.stage = :closed }
+  is_whole
+}
+
+// Returns none unless the draft has been closed.
+pub fn Draft.section(self) -> Section? {
+  if @place.stage != :closed { return none }
+  payload = try @bytes[..max_bytes - crc_size].slice(id_size, @place.progress.size - crc_size)
+  Section { block: BlockId(@bytes.load_le32(0)), number: @place.number, payload }
 }

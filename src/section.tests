@@ -11,7 +11,7 @@ fn symbols_of(section: Section) -> List<u8> { copy line_of(section).trim_chars(a
 fn is_section(symbols: [u8]) -> Bool {
   var draft = Draft.new()
   draft.add(symbols)
-  draft.section() is not none
+  draft.close()
 }
 
 // The expected line was worked out with Python's zlib and base64.
@@ -36,7 +36,8 @@ test "a section reads back, wherever it's cut" (
   var draft = Draft.new()
   draft.add(symbols[..cut % symbols.size])
   draft.add(symbols[cut % symbols.size..])
-  expect draft.section() == section
+  expect draft.section() is none
+  expect draft.close() and draft.section() == section
 }
 
 test "a section with any one symbol changed, lost or added is refused" {
