@@ -50,12 +50,22 @@ fn add_section(section: Section, edit block: Block, edit spool: Spool) {
 
 // Saves each whole block, and tells `report` what became of every block.
 pub fn Decoder.finish(edit self, report: fn(BlockId, read Heading?, Outcome)) {
+  _lock = @folder.lock()  // Without it, a run that wants the same name as another would fail.
   for id, block in @blocks {
     report(id, block.heading(), recover(id, block, edit @spool, @folder))
   }
 }
 
 fn recover(id: BlockId, block: Block, edit spool: Spool, folder: io.Folder) -> Outcome {
+  // Nothing is saved, or called whole, unless the block has passed both checks.
+  claim before save_new(saved, _, _, _) {
+    Block.damage(saved) returned none and has_digest(saved, _, _) returned true
+  }
+
+  claim if succeeds and result is :saved(_) {
+    Block.damage(block) returned none and has_digest(block, _, _) returned true
+  }
+
   if block.damage() is some(damage) { return :damaged(damage) }
   heading = block.heading() else panic("a block with no heading is damaged")
   if not has_digest(block, heading, edit spool) { return :damaged(:wrong_digest) }

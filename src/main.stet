@@ -1,9 +1,13 @@
 import cli
+import file_changes
 import io
 import system
 import ./decode { Decoder }
 import ./encode
 import ./report
+
+// A file is only ever saved by the function that checks its block first.
+claim never uses file_changes.save_many except [decode.recover]
 
 // Turns files into lines that survive mail and chat, and recovers them.
 data Options { command: Command }

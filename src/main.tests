@@ -1,5 +1,12 @@
 // These tests run the real main on a simulated machine.
-import server/scenarios { CommandResult, read_file, run_command, start_command, write_file }
+import random
+import sha256
+import server/scenarios {
+  CommandResult, check_all_or_nothing, check_concurrent, read_file, read_file_bytes, run_command,
+  start_command, write_file,
+}
+import ./heading { Heading, digest_of }
+import ./section { BlockId, Section }
 
 const note =
   "Meet me by the old clock at noon, and bring the blue umbrella. Tell nobody, not even Bo.\n"
@@ -115,5 +122,134 @@ test "a file that's there is never replaced, and the same one isn't saved twice"
 
     expect read_file("out/note.txt") == note.replace("noon", "five")
     expect read_file("out/3793dffd-2-note.txt") == note
+  })
+}
+
+// Returns a line whose CRC is right, whatever it says.
+fn forged(number: Int, payload: [u8]) -> Text {
+  var line = List<u8>()
+  Section { block: BlockId(1), number, payload }.write(edit line)
+  line.utf8_lossy()
+}
+
+fn forged_heading(name: Str, size: Int, contents: Str) -> Text {
+  var hash = sha256.Sha256.new()
+  hash.add(contents)
+  forged(0, Heading.new(size, digest_of(hash), name).payload())
+}
+
+test "a block whose lines each pass their CRC may still be damaged" with scenarios {
+  with_tool(() => {
+    right = forged_heading("f", 5, "hello")
+    for (text, report) in [
+      (
+        forged_heading("f", 6, "hello") + forged(1, "hello"),
+        "its length isn't the one in its heading",
+      ),
+      (
+        forged_heading("f", 4, "hell") + forged(1, "hello"),
+        "its length isn't the one in its heading",
+      ),
+      (
+        right + forged(1, "hello") + forged(1 << 50, "!"),
+        "its length isn't the one in its heading",
+      ),
+      (right + forged(1, "howdy"), "its contents don't match the digest in its heading"),
+      (
+        right + forged_heading("g", 5, "hello") + forged(1, "hello"),
+        "it has two headings that disagree",
+      ),
+      (forged_heading("f", 40 << 50, ""), "missing sections 1-1125899906842624"),
+    ] {
+      expect decode_text(text) == damaged("f: {report}")
+      expect read_file("out/f") is none
+    }
+
+    expect decode_text(forged(0, "too short"))
+      == damaged("block 00000001: missing section 0, and any after 0")
+  })
+}
+
+test "a name can't lead out of the folder" with scenarios {
+  with_tool(() => {
+    expect decode_text(forged_heading("../docs/note.txt", 2, "ha") + forged(1, "ha"))
+      == CommandResult { stdout: "whole: _._docs_note.txt\n" }
+    expect read_file("out/_._docs_note.txt") == "ha" and read_file("docs/note.txt") == note
+  })
+}
+
+test "an empty file, and one that's larger than every buffer, come back" with scenarios {
+  var rng = random.new(1)
+  contents = List.filled_by(each(0, 70_001), _ => u8(rng.below(256)))
+  with_tool(() => {
+    write_file("f", contents)
+    expect decode_text(run_command("encode f").stdout) == CommandResult { stdout: "whole: f\n" }
+    expect read_file_bytes("out/f") == contents
+  })
+}
+
+// What becomes of one of the eight lines of two blocks.
+type Fate = sent | quoted | cut | repeated | garbled | dropped
+type Fates = [Fate; 8]
+
+fn after_fate(line: Str, fate: Fate) -> Text {
+  (start, end) = (line.first_bytes(12), line.last_bytes(line.size - 12))
+  match fate {
+    :sent => line
+    :quoted => "[12:03] <ann> > {line}"
+    :cut => "Bo> {start}\nWhat's this?\nBo> {end}"
+    :repeated => "{line}\nAnn wrote:\n> {line}"
+    :garbled => "{start}x{end}"
+    :dropped => "[snip]"
+  }
+}
+
+test "two blocks with their lines mixed up agree with a simple model" (fates: Fates, seed: u32)
+    with scenarios {
+  with_tool(() => {
+    var rng = random.new(seed), lines = List<Text>(), expected = List<Text>()
+    contents = List.filled_by(2, _ => List.filled_by(81 + rng.below(40), _ => u8(rng.below(256))))
+    for f, bytes in contents {
+      write_file("f{f}", bytes)
+      for number, line in run_command("encode f{f}").stdout.lines() {
+        // A heading always arrives here, since another test covers the report without one.
+        fate = fates[4 * f + number]
+        lines.push(after_fate(line, fate))
+        if number == 0 and fate is :garbled | :dropped { lines.push(line) }
+      }
+
+      lost = [1, 2, 3].filter(number => fates[4 * f + number] is :garbled | :dropped)
+      expected.push(match lost {
+        [] => "whole: f{f}"
+        [only] => "damaged: f{f}: missing section {only}"
+        [1, 3] => "damaged: f{f}: missing sections 1, 3"
+        else => "damaged: f{f}: missing sections {lost[0]}-{lost[lost.size - 1]}"
+      })
+    }
+
+    rng.shuffle(edit lines)
+    result = decode_text(lines.join("\nHm, \{yes}.\n"))
+    expect result.stdout.lines().map(line => "{line}").sorted() == expected.sorted()
+    expect result.exit_code == Int(expected.any(line => line.starts_with("damaged")))
+    for f, bytes in contents {
+      expect read_file_bytes("out/f{f}")
+        == if expected[f].starts_with("whole") { some(bytes) } else { none }
+    }
+  })
+}
+
+test "whatever fails, a file is saved whole or not at all" with scenarios {
+  with_tool(() => check_all_or_nothing("decode --into docs/out", input: note_block))
+}
+
+test "two runs that save under one name act as if one ran after the other" with scenarios {
+  other = each(copy note_block, forged_heading("note.txt", 2, "ha") + forged(1, "ha"))
+  with_tool(() => {
+    check_concurrent(
+      "decode --into out",
+      "decode --into out",
+      first_input: note_block,
+      second_input: other,
+    )
   })
 }
