@@ -45,7 +45,10 @@ fn recover_files(messages: [cli.FileOrDash], into: cli.File?) -> u8 {
   decoder.finish((id, heading, outcome) => {
     lines.push(report.line(id, heading, outcome))
     if outcome is :damaged(_) { has_damage = true }
-  })
+  }) catch e {
+    for line in lines { Console.print(line) }
+    fail e
+  }
 
   if lines.is_empty() { return io.report(exit_damaged, "armor: no block was found") }
   for line in lines { Console.print(line) }

@@ -2,8 +2,8 @@
 import random
 import sha256
 import server/scenarios {
-  CommandResult, check_all_or_nothing, check_concurrent, read_file, read_file_bytes, run_command,
-  start_command, write_file,
+  CommandResult, check_all_or_nothing, check_concurrent, main_host, read_file, read_file_bytes,
+  run_command, start_command, write_file,
 }
 import ./heading { Heading, digest_of }
 import ./section { BlockId, Section }
@@ -234,6 +234,17 @@ test "two blocks with their lines mixed up agree with a simple model" (fates: Fa
     for f, bytes in contents {
       expect read_file_bytes("out/f{f}")
         == if expected[f].starts_with("whole") { some(bytes) } else { none }
+    }
+  })
+}
+
+test "if one file can't be saved, the blocks before it are still reported" with scenarios {
+  with_tool(() => {
+    main_host().edit_disk(disk => disk.denied.push("out/f"))
+    expect decode_text(note_block + forged_heading("f", 0, "")) == CommandResult {
+      exit_code: 2,
+      stdout: "whole: note.txt\n",
+      stderr: "armor: \"out/f\": access is denied\n",
     }
   })
 }
