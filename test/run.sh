@@ -5,3 +5,45 @@ set -eu
 head -c 5000 /dev/urandom > photo.jpg
 "$PROGRAM" encode photo.jpg > block
 test "$(grep -cE '^\{[0-9]+,[0-9A-Za-z,?]+\}$' block)" = 126
+
+# Passes the block through a shell pipeline, and expects this exit code and report.
+decode_after() {
+  rm -rf out
+  code=0
+  { echo 'Here it is {at last}:'; cat block; echo 'Love, Ann'; } | sh -c "$1" > message
+  "$PROGRAM" decode --into out < message > report || code=$?
+  if [ "$code" != "$2" ] || [ "$(cat report)" != "$3" ]; then
+    echo "after $1: exit code $code, and $(cat report)"
+    exit 1
+  fi
+}
+
+survives() {
+  decode_after "$1" 0 'whole: photo.jpg'
+  cmp photo.jpg out/photo.jpg
+  test "$(ls -A out)" = photo.jpg
+}
+
+is_damaged() {
+  decode_after "$1" 1 "damaged: photo.jpg: $2"
+  test -z "$(ls -A out)"
+}
+
+survives cat
+survives "sed 's/^/> > /' | fmt -w 200"
+survives "sed 's/^/> /' | fold -w 50 | sed 's/^/> /' | fold -w 45 | tr -d '\n' | fold -w 1"
+survives "fold -w 30 | sed 's/^/Ann> /' | fmt -w 70 | sed 's/^/Bo> /'"
+survives "fold -w 40 | sed 's/^/[12:03] <ann> /' | sed '20i [12:04] <bo> what is all this'"
+survives "fold -w 40 | cat -n"
+survives "sed 's/\$/\r/' | sort -r"
+survives "sed 'a Nice one'"
+is_damaged "sed '/^{3,/d; /^{7,/,/^{9,/d'" 'missing sections 3, 7-9'
+is_damaged 'head -n 102' 'missing sections 101-125'
+is_damaged "sed 's/^{50,/&x/'" 'missing section 50'
+
+# A link that has the file's name isn't followed.
+rm -rf out
+mkdir out
+ln -s ../victim out/photo.jpg
+"$PROGRAM" decode block --into out | grep -q '^whole: photo.jpg: saved as '
+test ! -e victim

@@ -1,0 +1,22 @@
+#!/bin/sh
+# Runs a 100 MB file, and some hostile text, through the built program, $PROGRAM.
+set -eu
+
+head -c 100000000 /dev/urandom > large
+"$PROGRAM" encode large | fold -w 60 | sed 's/^/Ann> /' | "$PROGRAM" decode --into out > report
+test "$(cat report)" = 'whole: large'
+cmp large out/large
+
+# Every line is out of order.
+head -c 10000000 large > medium
+"$PROGRAM" encode medium | tac | "$PROGRAM" decode --into out > report
+cmp medium out/medium
+
+# One endless line, after a section has begun, doesn't hide the block that follows.
+head -c 1000 large > small
+for filler in '{' '}' '>' 'a' '0'; do
+  rm -rf out
+  { printf '{1,'; head -c 10000000 /dev/zero | tr '\0' "$filler"; "$PROGRAM" encode small; } |
+    "$PROGRAM" decode --into out > report
+  cmp small out/small
+done
