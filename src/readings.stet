@@ -43,8 +43,9 @@ pub fn Readings.new() -> Readings {
 pub fn Readings.begin_section(edit self) {
   @count = 1
   edit first = @by_way[0]
+  first.draft.rewind(Place.start())
+  first.word_start = Place.start()
   first.line_start = Place.start()
-  first.end_word(:drop_line)
 }
 
 pub fn Readings.begin_line(edit self) {
