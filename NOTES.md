@@ -1,6 +1,16 @@
 # Notes
 
 ## Open questions
+- **How far do "quote marks" go?** Blanks, bytes outside ASCII and all punctuation but `{`, `,` and
+  `?` may be added anywhere, and any prefix at all may stand before a line that's still in one
+  piece. Inside a line that was cut, a prefix with letters or digits is dropped if it starts a line
+  and matches the learned one, or if it's a name with a mark right after it, as in `Ann>`. These
+  lose that one section, which is then reported as missing:
+  - a later wrap cuts such a name in two, or joins it to the data with no space
+  - a later wrap moves a prefix such as `12:03 ann:`, which has a word with no mark after it, into
+    the middle of a line
+  - a `{` comes between the pieces of the line
+  - a reply between the pieces has the block's own prefix, and is one bare word
 - **Should a damaged block leave a partial file?** The spec says that it's never passed off as
   whole. A file with holes could be taken for the real one, so none is written.
 - **Where does the list of missing sections go?** It's printed on standard output, with a line for
@@ -16,4 +26,22 @@
    whole. The report lists exactly the sections that are missing.
 4. The conversation around a block never ends up in a file.
 5. A message can't write outside the folder that I chose, or replace a file of mine.
-6. A large file or a long conversation takes no more memory than a small one.
+6. A large file or a long conversation takes no more memory than a small one. Only the number of
+   blocks, and of sections that come out of order, adds to it.
+
+## Other rules
+- `encode` needs a regular file, and not a pipe, since it reads it twice. It fails if the file
+  changes meanwhile. The same name and contents always give the same lines.
+- Lines have at most 72 columns for files under 4 MB, and one more for each tenfold. The heading's
+  line is longer if the name has over 19 bytes. A name is cut to 255 bytes.
+- A section that fails its CRC counts as missing. A block of which no line survives isn't noticed.
+- A block without section 0 is reported by its id, since its name and size aren't known.
+- A block that's quoted several times gives one file, and its copies fill each other's gaps. If they
+  disagree about a section despite its CRC, one is used, and the digest decides whether it's whole.
+- Two different files with the same 32-bit id are reported as one damaged block.
+- In a saved name, `_` replaces `/`, `\`, `:`, control characters, and a first `.` or `-`.
+- If the name is taken by other contents, the block's id goes in front, as in `1a2b3c4d-photo.jpg`,
+  and then a count too. If it's taken by the same contents, the block is whole and nothing is saved.
+- `decode` makes its folder if that's missing, and needs room there for all the sections that it
+  finds, as well as for the files. It saves nothing until its input ends, and two runs take turns.
+- If a file can't be saved, `decode` reports the blocks before it, and stops.
