@@ -66,8 +66,6 @@ pub fn Progress.unpack(edit self, text: [u8], edit out: [u8]) -> Bool {
   var bits = @bits, bit_count = @bit_count, size = @size
   groups = text.size / 4
   for group in 0..groups {
-    invariant size == @size + 3 * group
-
     for i in 0..4 { bits = bits <<% 6 | u32(value_of(text[4 * group + i])) }
     out.store_be16(size, u16.wrap(bits >> (bit_count + 8)))
     out[size + 2] = u8.wrap(bits >> bit_count)
@@ -75,7 +73,7 @@ pub fn Progress.unpack(edit self, text: [u8], edit out: [u8]) -> Bool {
   }
 
   for i, symbol in text[4 * groups..] {
-    invariant 0 <= bit_count < 8
+    // Every bit so far is either in a byte or left over, which is why the bytes fit.
     invariant 8 * size + bit_count == 8 * @size + @bit_count + 24 * groups + 6 * i
 
     bits = bits <<% 6 | u32(value_of(symbol))

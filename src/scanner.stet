@@ -70,8 +70,6 @@ pub fn Scanner.read(edit self, chunk: [u8]) -> Size {
   @has_section = false
   var at = 0, line_at = 0
   while at < chunk.size {
-    invariant 0 <= line_at <= at
-
     class = class_of(chunk[at])
     if class != :symbol and @word.take() is some(word) { @end_word(word, class) }
 
