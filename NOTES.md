@@ -32,8 +32,8 @@
 ## Other rules
 - `encode` needs a regular file, and not a pipe, since it reads it twice. It fails if the file
   changes meanwhile. The same name and contents always give the same lines.
-- Lines have at most 72 columns for files under 4 MB, and one more for each tenfold. The heading's
-  line is longer if the name has over 19 bytes. A name is cut to 255 bytes.
+- Lines have at most 72 columns up to section 99,999 (4 MB), and one more for each tenfold. The
+  heading's line is longer if the name has over 19 bytes. A name is cut to 255 bytes.
 - A section that fails its CRC counts as missing. A block of which no line survives isn't noticed.
 - A block without section 0 is reported by its id, since its name and size aren't known.
 - A block that's quoted several times gives one file, and its copies fill each other's gaps. If they
