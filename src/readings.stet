@@ -4,11 +4,8 @@
 
 must not panic
 
+import arrays
 import ./section { Draft, Place, Section }
-
-// Each way drops more than the one before. The first is always tried first, so no guess about a
-// prefix can spoil a section that has only had marks and line breaks added.
-type Way = every_word | no_labels | quoted_lines | lone_words
 
 // Where a word stands.
 pub type Position =
@@ -16,73 +13,144 @@ pub type Position =
   | later     // after another word, on a later line that has the prefix
   | aside     // on a later line that lacks the prefix
 
-type Effect = keep | drop_word | drop_line
+// What a word looks like. A mark may be added anywhere, so any of them may still be data.
+pub type Look =
+  | prefix  // the next word of the learned prefix
+  | name    // right before a `>`, as in "Ann>"
+  | label   // right before another mark, as in "ann:"
+  | plain
 
-// A label is a word of the learned prefix, or one that a mark follows directly, as in "Ann>".
-table effect(way: Way, position: Position, is_label: Bool) -> Effect {
-  :every_word | _      | _     => :keep
-  :lone_words | :later | _     => :drop_line
-  _           | _      | true  => :drop_word
-  :no_labels  | _      | false => :keep
-  _           | :aside | false => :drop_word
-  _           | _      | false => :keep
+// The words that a way drops for their looks. Each case drops those of the one before it too.
+type Words = nothing | prefixes | names | labels
+
+// The replies that a way drops: those without the prefix, or those of several words as well.
+type Replies = kept | unquoted | wordy
+
+// The first way is always tried first, so no guess about a prefix can spoil a section that has only
+// had marks and line breaks added.
+table Way           | words: Words | replies: Replies {
+  every_word        | :nothing     | :kept
+  no_prefix         | :prefixes    | :kept
+  no_names          | :names       | :kept
+  no_names_or_aside | :names       | :unquoted
+  no_names_or_talk  | :names       | :wordy
+  no_labels         | :labels      | :kept
+  quoted_lines      | :labels      | :unquoted
+  lone_words        | :labels      | :wordy
 }
 
-type Reading { draft: Draft, word_start: Place, line_start: Place }
+type Effect = keep | drop_word | drop_line
+
+table effect(words: Words, replies: Replies, position: Position, look: Look) -> Effect {
+  _                 | :wordy              | :later | _       => :drop_line
+  _                 | :unquoted or :wordy | :aside | _       => :drop_word
+  :nothing          | _                   | _      | _       => :keep
+  _                 | _                   | _      | :prefix => :drop_word
+  :names or :labels | _                   | _      | :name   => :drop_word
+  :labels           | _                   | _      | :label  => :drop_word
+  _                 | _                   | _      | _       => :keep
+}
 
 const way_count = Way.all.size
 
-// Until the ways disagree about a word, the first reading stands for them all, and `count` is 1.
-pub type Readings { by_way: [Reading; way_count], count: Int = 1 } where 1 <= count <= way_count
+// A set of ways, with a bit for each.
+type Ways = u16
+
+const all_ways = u16((1 << way_count) - 1)
+
+fn ways_that(wanted: Effect, position: Position, look: Look) -> Ways {
+  var ways = u16(0)
+  for way in Way.all {
+    if effect(way.words, way.replies, position, look) == wanted { ways |= u16(1) << Int(way) }
+  }
+
+  ways
+}
+
+// The ways that drop a word, and those that drop its line, by its position and then its look.
+const droppers = arrays.map(Position.all, position => arrays.map(Look.all, look => {
+  (ways_that(:drop_word, position, look), ways_that(:drop_line, position, look))
+}))
+
+// Ways share a reading until they disagree, so most sections are only unpacked once or twice.
+type Reading { ways: Ways, draft: Draft, word_start: Place, line_start: Place }
+
+pub type Readings { all: [Reading; way_count], count: Int = 1 } where 1 <= count <= way_count
+  // No reading is without a way, so there's always room for one more when two ways part.
+  claim every i in 0..@count { @all[i].ways != 0 }
+  claim @all[..@count].sum(reading => reading.ways.count_ones()) == way_count
 
 pub fn Readings.new() -> Readings {
-  reading = Reading { draft: Draft.new(), word_start: Place.start(), line_start: Place.start() }
-  Readings { by_way: [reading; way_count] }
+  start = Place.start()
+  reading = Reading { ways: all_ways, draft: Draft.new(), word_start: start, line_start: start }
+  Readings { all: [reading; way_count] }
 }
 
 pub fn Readings.begin_section(edit self) {
   @count = 1
-  edit first = @by_way[0]
+  edit first = @all[0]
+  first.ways = all_ways
   first.draft.rewind(Place.start())
   first.word_start = Place.start()
   first.line_start = Place.start()
 }
 
 pub fn Readings.begin_line(edit self) {
-  for edit reading in @by_way[..@count] { reading.line_start = reading.draft.place }
+  for edit reading in @all[..@count] { reading.line_start = reading.draft.place }
 }
 
 // Adds a word, or a part of one. `end_word` may take it out again.
 pub fn Readings.add(edit self, symbols: [u8]) {
-  for edit reading in @by_way[..@count] { reading.draft.add(symbols) }
+  for edit reading in @all[..@count] { reading.draft.add(symbols) }
 }
 
-pub fn Readings.end_word(edit self, position: Position, is_label: Bool) {
-  if @count == 1 and effect(:lone_words, position, is_label) != :keep {
-    for i in 1..way_count { @by_way[i] = @by_way[0] }
-    @count = way_count
-  }
-
-  for i in 0..@count { @by_way[i].end_word(effect(Way.all[i], position, is_label)) }
+pub fn Readings.end_word(edit self, position: Position, look: Look) {
+  (drop_word, drop_line) = droppers[Int(position)][Int(look)]
+  if drop_word != 0 { @drop(drop_word, :drop_word) }
+  if drop_line != 0 { @drop(drop_line, :drop_line) }
+  for edit reading in @all[..@count] { reading.word_start = reading.draft.place }
 }
 
-fn Reading.end_word(edit self, effect: Effect) {
-  match effect {
-    :keep => {}
-    :drop_word => @draft.rewind(@word_start)
-    :drop_line => @draft.rewind(@line_start)
+// If only some of a reading's ways drop the word or the line, they go on in a copy of it.
+fn Readings.drop(edit self, ways: Ways, effect: Effect) {
+  for i in 0..@count {
+    dropping = @all[i].ways & ways
+    if dropping == 0 { continue }
+    edit reading = @all[if dropping == @all[i].ways { i } else { @split(i, dropping) }]
+    reading.draft.rewind(if effect == :drop_word { reading.word_start } else { reading.line_start })
   }
+}
 
-  @word_start = @draft.place
+// Moves some of a reading's ways to a copy of it, and returns the copy's index.
+fn Readings.split(edit self, i: Int, ways: Ways) -> Int {
+  require 0 <= i < @count, ways != 0, ways != @all[i].ways, (ways & @all[i].ways) == ways
+
+  spec shared = @all[i].ways
+  prove ways.count_ones() + (shared ^ ways).count_ones() == shared.count_ones() by bits
+  prove shared.count_ones() >= 2
+  proof sum_exceeds_count(@all[..@count], i)
+
+  @all[@count] = @all[i]
+  @all[@count].ways = ways
+  @all[i].ways ^= ways
+  @count += 1
+  @count - 1
+}
+
+proof fn sum_exceeds_count(readings: [Reading], i: Int) {
+  require 0 <= i < readings.size, every reading in readings { reading.ways != 0 }
+
+  claim readings.sum(reading => reading.ways.count_ones())
+    >= readings.size - 1 + readings[i].ways.count_ones()
 }
 
 pub fn Readings.are_spoiled(self) -> Bool {
-  @by_way[..@count].all(reading => reading.draft.is_spoiled())
+  @all[..@count].all(reading => reading.draft.is_spoiled())
 }
 
 // Closes the first reading that makes a whole section, and returns whether there was one.
 pub fn Readings.close(edit self) -> Bool {
-  for edit reading in @by_way[..@count] {
+  for edit reading in @all[..@count] {
     if reading.draft.close() { return true }
   }
 
@@ -90,7 +158,7 @@ pub fn Readings.close(edit self) -> Bool {
 }
 
 pub fn Readings.section(self) -> Section? {
-  for reading in @by_way[..@count] {
+  for reading in @all[..@count] {
     if reading.draft.section() is some(section) { return section }
   }
 

@@ -6,7 +6,7 @@ must not panic
 import ./alphabet { symbol_set }
 import ./byte_class { Class, class_of }
 import ./prefix { Prefix, Token, empty_word, mark_token, max_prefix, word_token }
-import ./readings { Position, Readings }
+import ./readings { Look, Position, Readings }
 import ./section { Section, opener }
 
 // In every state but the first, a section is open.
@@ -71,7 +71,7 @@ pub fn Scanner.read(edit self, chunk: [u8]) -> Size {
   var at = 0, line_at = 0
   while at < chunk.size {
     class = class_of(chunk[at])
-    if class != :symbol and @word.take() is some(word) { @end_word(word, class) }
+    if class != :symbol and @word.take() is some(word) { @end_word(word, chunk[at]) }
 
     var next = at + 1
     match action(@state, class) {
@@ -143,19 +143,20 @@ fn Scanner.read_symbols(edit self, symbols: [u8]) {
   @word = if @state == :prefix { word_token(so_far, symbols) } else { so_far }
 }
 
-fn Scanner.end_word(edit self, word: Token, follower: Class) {
+fn Scanner.end_word(edit self, word: Token, follower: u8) {
   position = @state.position
-  var is_label = follower == :mark
+  class = class_of(follower)
+  var look: Look = if follower == '>' { :name } else if class == :mark { :label } else { :plain }
   if @state == :prefix {
     // A word that ends its line or its section is data, even if it looks like the prefix.
-    is_prefix = follower is :blank | :mark and @prefix.accept(word)
+    is_prefix = class is :blank | :mark and @prefix.accept(word)
     @follow_prefix(is_prefix)
-    if is_prefix { is_label = true }
+    if is_prefix { look = :prefix }
   } else if @state == :first_word {
     @state = :later_words
   }
 
-  @readings.end_word(position, is_label)
+  @readings.end_word(position, look)
 }
 
 fn Scanner.drop_mark(edit self, mark: u8) {

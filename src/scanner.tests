@@ -149,6 +149,53 @@ test "lines that were cut and then quoted lose their prefixes" (
   expect scan("Hello \{you,\n{text}Bye", Int(chunk_size) + 1) == sections
 }
 
+// What may be added within a line.
+table Mark | text: Str {
+  equals   | "="
+  space    | " "
+  angle    | ">"
+  brace    | "}"
+  signs    | ":\\ *"
+  unicode  | "\u{a0}»"
+}
+
+// The text has to be ASCII, so that no character is cut in two.
+fn with_marks(text: Str, marks: [(u16, Mark)]) -> Text {
+  var marked = ""
+  for at, byte in text.bytes {
+    for (place, mark) in marks {
+      if Int(place) % text.size == at { marked.add(mark.text) }
+    }
+
+    marked.push(byte)
+  }
+
+  marked
+}
+
+test "lines that were cut may get both marks and prefixes" (
+  seed: u32,
+  width: Width,
+  marks: List<(u16, Mark)>,
+  ending: Mark,
+  quotes: List<Quote>,
+  chunk_size: u8,
+) {
+  var rng = random.new(seed)
+  sections = random_sections(edit rng)
+  var text = with_marks(fold(text_of(sections), width), marks).replace("\n", "{ending.text}\n")
+  for style in quotes.first_items(4) { text = quote(text, style.prefix) }
+  expect scan(text, Int(chunk_size) + 1) == sections
+}
+
+test "a mark at the end of each piece doesn't make it a name" {
+  var rng = random.new(1)
+  sections = random_sections(edit rng)
+  quoted = quote(fold(text_of(sections), 40).replace("\n", "=\n"), "Ann> ")
+  expect scan(quoted) == sections
+  expect scan(quote(refill(quoted, 70), "Bo> ")) == sections
+}
+
 test "a piece of a line may have just the outer part of the prefix" (
   seed: u32,
   inner: Quote,
@@ -213,7 +260,8 @@ test "a reply in the middle of a cut line is left out" {
     ("> ", "> No, thanks!"),
     ("", "Ann — Today at 12:03"),
   )
-  lines = quote(fold(text_of(sections), 30), prefix).lines().map(line => "{line}")
+  pieces = fold(text_of(sections), 30).replace("\n", each("\n", "=\n"))
+  lines = quote(pieces, prefix).lines().map(line => "{line}")
   for at in 0..lines.size {
     expect scan((lines[..at] + [copy reply] + lines[at..]).join("\n")) == sections
   }
