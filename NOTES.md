@@ -4,13 +4,20 @@
 - **How far do "quote marks" go?** Blanks, bytes outside ASCII and all punctuation but `{`, `,` and
   `?` may be added anywhere, and any prefix at all may stand before a line that's still in one
   piece. Inside a line that was cut, a prefix with letters or digits is dropped if it starts a line
-  and matches the learned one, or if it's a name with a mark right after it, as in `Ann>`. These
-  lose that one section, which is then reported as missing:
-  - a later wrap cuts such a name in two, or joins it to the data with no space
+  and matches the learned one, even if it touches the data or marks were added too. So is a name
+  with a mark right after it, as in `Ann>`, and a reply. The letters of a prefix look just like
+  data, so these may lose the sections that they're inside, which are then reported as missing:
+  - a later wrap cuts a prefix or a name in two, or joins it to the data with no space
   - a later wrap moves a prefix such as `12:03 ann:`, which has a word with no mark after it, into
     the middle of a line
+  - a name that isn't part of the learned prefix, in a section whose data also has a mark right
+    after it. That's fine if the names end in `>`, and the data's marks don't begin with one
+  - a prefix that touches the data or has marks put inside it, unless it's the only text between
+    the pieces, has the same letters each time, and ends in the same number of digits
+  - a prefix of over 256 letters and digits, or of over 256 bytes if it ends in a number that grows
   - a `{` comes between the pieces of the line
-  - a reply between the pieces has the block's own prefix, and is one bare word
+  - a reply between the pieces has the block's own prefix, and either it's one bare word, or a
+    piece has a blank or a mark inside it
 - **Should a damaged block leave a partial file?** The spec says that it's never passed off as
   whole. A file with holes could be taken for the real one, so none is written.
 - **Where does the list of missing sections go?** It's printed on standard output, with a line for

@@ -7,7 +7,8 @@ must not panic
 import ./alphabet { symbol_set }
 import ./byte_class { class_of }
 
-// Only this much of a line's start is learned.
+// Only this much of a line's start is learned: in bytes for a Prefix, and in symbols for a
+// Spelling.
 pub const max_prefix = 256
 
 // A mark's own byte, or a word's FNV-1a hash.
@@ -62,3 +63,54 @@ pub fn Prefix.accept(edit self, token: Token) -> Bool {
 }
 
 pub fn Prefix.is_matched(self) -> Bool { @matched == @size }
+
+// The symbols at the start of a line, however many marks are among them. Of its digits, only those
+// at the end are kept, to say how many there are.
+pub type LineSymbols { symbols: [u8; max_prefix], size: Int = 0 } where 0 <= size <= max_prefix
+
+pub fn LineSymbols.new() -> LineSymbols { LineSymbols { symbols: [0; max_prefix] } }
+
+pub fn LineSymbols.clear(edit self) { @size = 0 }
+
+pub fn LineSymbols.add(edit self, text: [u8]) {
+  for byte in text {
+    if @size == max_prefix { break }
+    if class_of(byte) != :symbol { continue }
+    while @size > 0 and @symbols[@size - 1].is_digit() and not byte.is_digit() { @size -= 1 }
+    @symbols[@size] = byte
+    @size += 1
+  }
+}
+
+// Words and marks don't find a prefix that touches the data, as the X in "X{1,…" does, or one that
+// had a mark put inside it. So it's also learned as its symbols alone. `matched` counts how far the
+// current line has got, and is `size` once there's nothing more to look for on it.
+pub type Spelling { symbols: [u8; max_prefix], size: Int = 0, matched: Int = 0 }
+  where 0 <= matched <= size <= max_prefix
+
+pub fn Spelling.new() -> Spelling { Spelling { symbols: [0; max_prefix] } }
+
+pub fn Spelling.learn(edit self, line: LineSymbols) {
+  @symbols[..line.size].copy_from(line.symbols[..line.size])
+  (@size, @matched) = (line.size, line.size)
+}
+
+pub fn Spelling.begin_line(edit self) { @matched = 0 }
+
+// Takes the line's next symbols. If they complete the prefix, returns how many belong to it.
+pub fn Spelling.end_in(edit self, symbols: [u8]) -> Size? {
+  claim if result is some(size) { size <= symbols.size }
+
+  for at, symbol in symbols {
+    if @matched == @size { break }
+    expected = @symbols[@matched]
+    if symbol == expected or (symbol.is_digit() and expected.is_digit()) {
+      @matched += 1
+      if @matched == @size { return at + 1 }
+    } else if not symbol.is_digit() {
+      @matched = @size
+    }
+  }
+
+  none
+}

@@ -30,3 +30,23 @@ test "a word has the same token wherever it's cut" (first: List<u8>, second: Lis
 test "only the start of a very long prefix is learned" {
   expect tokens_of(">".repeat(1000)).size == max_prefix
 }
+
+// Returns what's left of a line's symbols after the learned prefix, if it has that.
+fn after_spelling(learned: Str, symbols: Str) -> Text? {
+  var line = LineSymbols.new(), spelling = Spelling.new()
+  line.add(learned)
+  spelling.learn(line)
+  spelling.begin_line()
+  symbols.last_bytes(symbols.size - try spelling.end_in(symbols))
+}
+
+test after_spelling {
+  "X", "XXdata"                   => "Xdata"
+  "A=n n> ", "Anndata"            => "data"
+  "[9:59] <ann> ", "1000ann7data" => "7data"
+  "ann 12:03", "ann13457data"     => "7data"
+  "Ann> ", "An"                   => none
+  "Ann> ", "BoAnn"                => none
+  "12", "1data"                   => none
+  "> ", "data"                    => none
+}

@@ -30,6 +30,7 @@ type Replies = kept | unquoted | wordy
 // had marks and line breaks added.
 table Way           | words: Words | replies: Replies {
   every_word        | :nothing     | :kept
+  no_spelling       | :nothing     | :kept  // drops the prefix by its symbols, and not by its words
   no_prefix         | :prefixes    | :kept
   no_names          | :names       | :kept
   no_names_or_aside | :names       | :unquoted
@@ -110,6 +111,9 @@ pub fn Readings.end_word(edit self, position: Position, look: Look) {
   if drop_line != 0 { @drop(drop_line, :drop_line) }
   for edit reading in @all[..@count] { reading.word_start = reading.draft.place }
 }
+
+// The line's symbols so far have turned out to spell the prefix.
+pub fn Readings.end_spelling(edit self) { @drop(u16(1) << Int(Way.no_spelling), :drop_line) }
 
 // If only some of a reading's ways drop the word or the line, they go on in a copy of it.
 fn Readings.drop(edit self, ways: Ways, effect: Effect) {

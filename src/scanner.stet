@@ -5,7 +5,9 @@ must not panic
 
 import ./alphabet { symbol_set }
 import ./byte_class { Class, class_of }
-import ./prefix { Prefix, Token, empty_word, mark_token, max_prefix, word_token }
+import ./prefix {
+  LineSymbols, Prefix, Spelling, Token, empty_word, mark_token, max_prefix, word_token,
+}
 import ./readings { Look, Position, Readings }
 import ./section { Section, opener }
 
@@ -44,15 +46,23 @@ pub type Scanner {
   state: State = :chatter,
   readings: Readings,
   prefix: Prefix,
+  spelling: Spelling,
   word: Token? = none,     // the word that's being read. Its token is only worked out in a prefix.
   line: [u8; max_prefix],  // what earlier chunks had of the current line
   line_size: Int = 0,
+  line_symbols: LineSymbols,
   may_learn: Bool = true,  // no section has begun or ended on this line
   has_section: Bool = false,
 } where 0 <= line_size <= max_prefix
 
 pub fn Scanner.new() -> Scanner {
-  Scanner { readings: Readings.new(), prefix: Prefix.new(), line: [0; max_prefix] }
+  Scanner {
+    readings: Readings.new(),
+    prefix: Prefix.new(),
+    spelling: Spelling.new(),
+    line: [0; max_prefix],
+    line_symbols: LineSymbols.new(),
+  }
 }
 
 // Returns the section that the last `read` stopped at, if it stopped at one.
@@ -111,6 +121,7 @@ fn Scanner.begin_section(edit self, before: [u8]) {
   if @may_learn {
     @keep_line(before)
     @prefix.learn(@line[..@line_size])
+    @spelling.learn(@line_symbols)
     @may_learn = false
   }
 
@@ -122,10 +133,12 @@ fn Scanner.keep_line(edit self, more: [u8]) {
   size = min(more.size, max_prefix - @line_size)
   @line[@line_size..@line_size + size].copy_from(more[..size])
   @line_size += size
+  @line_symbols.add(more)
 }
 
 fn Scanner.begin_line(edit self) {
   @line_size = 0
+  @line_symbols.clear()
   @may_learn = true
   if @state == :chatter or @readings.are_spoiled() {
     @state = :chatter
@@ -134,11 +147,19 @@ fn Scanner.begin_line(edit self) {
 
   @readings.begin_line()
   @prefix.begin_line()
+  @spelling.begin_line()
   @state = if @prefix.is_matched() { :first_word } else { :prefix }
 }
 
 fn Scanner.read_symbols(edit self, symbols: [u8]) {
-  @readings.add(symbols)
+  if @state != :first_line and @spelling.end_in(symbols) is some(size) {
+    @readings.add(symbols[..size])
+    @readings.end_spelling()
+    @readings.add(symbols[size..])
+  } else {
+    @readings.add(symbols)
+  }
+
   so_far = @word else empty_word
   @word = if @state == :prefix { word_token(so_far, symbols) } else { so_far }
 }

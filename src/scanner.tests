@@ -132,6 +132,15 @@ table Quote | prefix: Str {
   question  | "? "
 }
 
+// These touch the data, if they're the first to be added.
+table Glued | prefix: Str {
+  letter    | "X"
+  word      | "Ann"
+  query     | "?"
+  digit     | "Q1"
+  counted   | "N:to"
+}
+
 type Width = Int where 1 <= it <= 90
 
 test "lines that were cut and then quoted lose their prefixes" (
@@ -159,15 +168,14 @@ table Mark | text: Str {
   unicode  | "\u{a0}»"
 }
 
-// The text has to be ASCII, so that no character is cut in two.
 fn with_marks(text: Str, marks: [(u16, Mark)]) -> Text {
   var marked = ""
-  for at, byte in text.bytes {
+  for at, char in text.char_list() {
     for (place, mark) in marks {
       if Int(place) % text.size == at { marked.add(mark.text) }
     }
 
-    marked.push(byte)
+    marked.push_char(char)
   }
 
   marked
@@ -186,6 +194,28 @@ test "lines that were cut may get both marks and prefixes" (
   var text = with_marks(fold(text_of(sections), width), marks).replace("\n", "{ending.text}\n")
   for style in quotes.first_items(4) { text = quote(text, style.prefix) }
   expect scan(text, Int(chunk_size) + 1) == sections
+}
+
+test "a prefix may touch the data, and have marks put inside it" (
+  seed: u32,
+  width: Width,
+  inner: Glued,
+  quotes: List<Quote>,
+  marks: List<(u16, Mark)>,
+  chunk_size: u8,
+) {
+  var rng = random.new(seed)
+  sections = random_sections(edit rng)
+  var text = quote(fold(text_of(sections), width), inner.prefix)
+  for style in quotes.first_items(4) { text = quote(text, style.prefix) }
+  expect scan(with_marks(text, marks), Int(chunk_size) + 1) == sections
+}
+
+test "any number of marks may come before a prefix that touches the data" {
+  var rng = random.new(1)
+  sections = random_sections(edit rng)
+  text = quote(fold(text_of(sections), 40), "X")
+  expect scan("\u{a0}»".repeat(max_prefix) + text, each(1, 4096)) == sections
 }
 
 test "a mark at the end of each piece doesn't make it a name" {

@@ -35,6 +35,8 @@ survives "sed 's/^/> /' | fold -w 50 | sed 's/^/> /' | fold -w 45 | tr -d '\n' |
 survives "fold -w 30 | sed 's/^/Ann> /' | fmt -w 70 | sed 's/^/Bo> /'"
 survives "fold -w 40 | sed 's/^/[12:03] <ann> /' | sed '20i [12:04] <bo> what is all this'"
 survives "fold -w 40 | cat -n"
+survives "fold -w 40 | sed 's/^/X/'"
+survives "fold -w 40 | sed 's/\$/=/; s/^/X/' | cat -n"
 survives "fold -w 40 | sed 's/\$/=/; s/^/Ann> /'"
 survives "fold -w 30 | sed 's/\$/=/; s/^/Ann> /' | fmt -w 70 | sed 's/^/Bo> /'"
 survives "sed 's/\$/\r/' | sort -r"
