@@ -44,7 +44,8 @@
 - A section that fails its CRC counts as missing. A block of which no line survives isn't noticed.
 - A block without section 0 is reported by its id, since its name and size aren't known.
 - A block that's quoted several times gives one file, and its copies fill each other's gaps. If they
-  disagree about a section despite its CRC, one is used, and the digest decides whether it's whole.
+  disagree about a section despite its CRC, the first is used, and the digest decides whether it's
+  whole. If they disagree about its length, the block is damaged.
 - Two different files with the same 32-bit id are reported as one damaged block.
 - In a saved name, `_` replaces `/`, `\`, `:`, control characters, and a first `.` or `-`.
 - If the name is taken by other contents, the block's id goes in front, as in `1a2b3c4d-photo.jpg`,

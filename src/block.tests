@@ -2,13 +2,9 @@ fn heading_of(size: FileSize) -> Heading { Heading.new(size, [0; 16], "f") }
 
 // Returns a block that has had these sections, each as its number and its size.
 fn block_with(heading: Heading?, sections: [(Int, Int)]) -> Block {
-  var block = Block.new(), spooled_at = 0
+  var block = Block.new(), spool_end: Size = 0
   if heading is some(known) { block.add_heading(known) }
-  for (number, size) in sections {
-    block.add_section(number, size, spooled_at)
-    spooled_at += size
-  }
-
+  for (number, size) in sections { _ = block.add_section(number, size, edit spool_end) }
   block
 }
 
@@ -17,17 +13,18 @@ fn span(first: Number, last: Number) -> Span { Span { first, last } }
 // A file of five sections, of which the last has 10 bytes.
 const file_size = 170
 
-type Arrival = Int where 1 <= it <= 5
+type Arriving = Int where 1 <= it <= 5
 
 // `is_apart` puts a section of another block before this one in the spool.
-test "a block agrees with a plain list of what arrived" (arrivals: List<(Arrival, Bool)>) {
+test "a block agrees with a plain list of what arrived" (arrivals: List<(Arriving, Bool)>) {
   file = List.filled_by(file_size, i => u8(i))
-  var block = block_with(heading_of(file_size), []), spool = List<u8>()
+  var block = block_with(heading_of(file_size), []), spool = List<u8>(), spool_end: Size = 0
   for (number, is_apart) in arrivals {
-    if is_apart { spool.grow_by(40, 255) }
+    if is_apart { spool_end += 1 }
     bytes = file[(number - 1) * 40..min(number * 40, file_size)]
-    block.add_section(number, bytes.size, spool.size)
-    spool.extend(bytes)
+    slot = block.add_section(number, bytes.size, edit spool_end) else continue
+    spool.grow_to(spool_end * 40, 255)
+    spool[slot * 40..slot * 40 + bytes.size].copy_from(bytes)
   }
 
   expected = [1, 2, 3, 4, 5].filter(number => not arrivals.any(arrival => arrival.0 == number))
@@ -44,7 +41,7 @@ test "a block agrees with a plain list of what arrived" (arrivals: List<(Arrival
 }
 
 test "sections that arrive in order take one run" {
-  expect block_with(none, List.filled_by(1000, i => (i + 1, 40))).runs.size == 1
+  expect block_with(none, List.filled_by(1000, i => (i + 1, 40))).layout.in_order().size == 1
 }
 
 test "an empty file needs only its heading" {

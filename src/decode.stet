@@ -7,13 +7,19 @@ import ./encode
 import ./file_name { FileName }
 import ./heading { Heading, digest_of }
 import ./scanner { Scanner }
-import ./section { BlockId, Section }
+import ./section { BlockId, Section, full_size }
 import ./spool { Spool }
 
 pub type Outcome = saved(FileName) | damaged(Damage)
 
 // The blocks are in the order in which they first appeared.
-pub type Decoder { folder: io.Folder, scanner: Scanner, spool: Spool, blocks: Map<BlockId, Block> }
+pub type Decoder {
+  folder: io.Folder,
+  scanner: Scanner,
+  spool: Spool,
+  spool_end: Size = 0,
+  blocks: Map<BlockId, Block>,
+}
 
 pub fn Decoder.new(folder: Path) -> Decoder {
   opened = io.Folder.open_or_create(folder)
@@ -36,13 +42,15 @@ fn Decoder.scan(edit self, chunk: [u8]) {
     at += @scanner.read(chunk[at..])
     section = @scanner.section() else continue
     edit block = @blocks.get_or_insert_by(section.block, () => Block.new())
-    add_section(section, edit block, edit @spool)
+    add_section(section, edit block, edit @spool, edit @spool_end)
   }
 }
 
-fn add_section(section: Section, edit block: Block, edit spool: Spool) {
+fn add_section(section: Section, edit block: Block, edit spool: Spool, edit spool_end: Size) {
   if section.number > 0 {
-    block.add_section(section.number, section.payload.size, spool.add(section.payload))
+    // A section that's too long for its slot makes its block damaged, so it's never read back.
+    slot = block.add_section(section.number, section.payload.size, edit spool_end) else return
+    spool.write(slot * full_size, section.payload.first_items(full_size))
   } else if heading.parse(section.payload) is some(parsed) {
     block.add_heading(parsed)
   }

@@ -5,7 +5,8 @@ import io
 
 const buffer_size = 32 * 1024
 
-pub type Spool { file: io.File, file_size: Size = 0, buffer: [u8; buffer_size], buffered: Int = 0 }
+// The first `buffered` bytes of the buffer have yet to be written at `buffer_at`.
+pub type Spool { file: io.File, buffer: [u8; buffer_size], buffer_at: Size = 0, buffered: Int = 0 }
   where 0 <= buffered <= buffer_size
 
 // The file has no name, so it's gone when the program ends, however that happens.
@@ -13,20 +14,21 @@ pub fn Spool.new(folder: Path) -> Spool {
   Spool { file: file_changes.create_unnamed(folder), buffer: [0; buffer_size] }
 }
 
-// Returns the offset at which the bytes can be read back.
-pub fn Spool.add(edit self, bytes: [u8]) -> Size {
+pub fn Spool.write(edit self, at: Size, bytes: [u8]) {
   require bytes.size <= buffer_size
 
-  if @buffered + bytes.size > buffer_size { @flush() }
-  at = @file_size + @buffered
+  if at != @buffer_at + @buffered or @buffered + bytes.size > buffer_size {
+    @flush()
+    @buffer_at = at
+  }
+
   @buffer[@buffered..@buffered + bytes.size].copy_from(bytes)
   @buffered += bytes.size
-  at
 }
 
 // Passes the `size` bytes at this offset to `add`, a bufferful at a time.
 pub fn Spool.read_with<E>(edit self, at: Size, size: Size, add: fn([u8]) fails E | io.Error) {
-  if @buffered > 0 { @flush() }
+  @flush()
   for done in 0..size by buffer_size {
     edit bytes = @buffer[..min(buffer_size, size - done)]
     if @file.read_at(at + done, edit bytes) < bytes.size { fail @file.error(:changed) }
@@ -35,7 +37,6 @@ pub fn Spool.read_with<E>(edit self, at: Size, size: Size, add: fn([u8]) fails E
 }
 
 fn Spool.flush(edit self) {
-  @file.write_at(@file_size, @buffer[..@buffered])
-  @file_size += @buffered
+  if @buffered > 0 { @file.write_at(@buffer_at, @buffer[..@buffered]) }
   @buffered = 0
 }
