@@ -24,6 +24,10 @@ fn memory_after(arrivals: [(u32, Int)]) -> Int {
 
 fn in_order(count: Int) -> List<(u32, Int)> { List.filled_by(count, i => (u32(1), i + 1)) }
 
+fn alternating(blocks: Int, count: Int) -> List<(u32, Int)> {
+  List.filled_by(blocks * count, i => (u32(i % blocks), i / blocks + 1))
+}
+
 test "a large block takes no more memory than a small one, however its lines are repeated" {
   lines = in_order(1000)
   least = memory_after(in_order(1))
@@ -35,4 +39,17 @@ test "a large block takes no more memory than a small one, however its lines are
 
   // This shows that growth would be noticed.
   expect memory_after(lines.reversed()) > 10 * least
+}
+
+test "blocks whose lines alternate take the same few bytes more for each doubling" {
+  blocks = each(2, 5)
+  (small, large) = (alternating(blocks, 31), alternating(blocks, 1023))
+  expect memory_after(large) <= 2 * memory_after(small)
+  expect memory_after(large.flat_map(line => [line, line])) == memory_after(large)
+}
+
+test "a long conversation takes no memory" {
+  var decoder = Decoder.new(".")
+  talk = "Ann> \{1,2,3} said Bo, and\nAnn> \{17,k5hv4oLNI6\nAnn> went on\n".repeat(1000)
+  expect sim.bytes_allocated(() => decoder.scan(talk)) == 0
 }

@@ -12,6 +12,14 @@ head -c 10000000 large > medium
 "$PROGRAM" encode medium | tac | "$PROGRAM" decode --into out > report
 cmp medium out/medium
 
+# Two blocks have their lines alternating, and each is doubled.
+tail -c 10000000 large > other
+"$PROGRAM" encode other > other.txt
+rm -rf out
+"$PROGRAM" encode medium | paste -d '\n' - other.txt | sed p | "$PROGRAM" decode --into out > report
+cmp medium out/medium
+cmp other out/other
+
 # One endless line, after a section has begun, doesn't hide the block that follows.
 head -c 1000 large > small
 for filler in '{' '}' '>' 'a' '0'; do
