@@ -31,7 +31,7 @@ test "a block agrees with a plain list of what arrived" (arrivals: List<(Arrivin
   if expected.is_empty() {
     var joined = List<u8>()
     expect block.damage() is none
-    block.each_piece((at, size) => joined.extend(spool[at..at + size]))
+    for piece in block.pieces() { joined.extend(spool[piece.spooled_at..][..piece.size]) }
     expect joined == file
   } else {
     expect block.damage() is some(:missing(spans))

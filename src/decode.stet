@@ -3,6 +3,7 @@ import file_changes
 import io
 import sha256
 import ./block { Block, Damage }
+import ./blocks { Blocks }
 import ./encode
 import ./file_name { FileName }
 import ./heading { Heading, digest_of }
@@ -12,18 +13,11 @@ import ./spool { Spool }
 
 pub type Outcome = saved(FileName) | damaged(Damage)
 
-// The blocks are in the order in which they first appeared.
-pub type Decoder {
-  folder: io.Folder,
-  scanner: Scanner,
-  spool: Spool,
-  spool_end: Size = 0,
-  blocks: Map<BlockId, Block>,
-}
+pub type Decoder { folder: io.Folder, scanner: Scanner, spool: Spool, blocks: Blocks }
 
 pub fn Decoder.new(folder: Path) -> Decoder {
   opened = io.Folder.open_or_create(folder)
-  Decoder { folder: opened, scanner: Scanner.new(), spool: Spool.new(folder), blocks: Map() }
+  Decoder { folder: opened, scanner: Scanner.new(), spool: Spool.new(folder), blocks: Blocks.new() }
 }
 
 // Reads one message. A block may go on in a later one.
@@ -41,25 +35,23 @@ fn Decoder.scan(edit self, chunk: [u8]) {
   while at < chunk.size {
     at += @scanner.read(chunk[at..])
     section = @scanner.section() else continue
-    edit block = @blocks.get_or_insert_by(section.block, () => Block.new())
-    add_section(section, edit block, edit @spool, edit @spool_end)
+    add_section(section, edit @blocks, edit @spool)
   }
 }
 
-fn add_section(section: Section, edit block: Block, edit spool: Spool, edit spool_end: Size) {
-  if section.number > 0 {
+fn add_section(section: Section, edit blocks: Blocks, edit spool: Spool) {
+  if section.number == 0 {
+    blocks.add_heading(section.block, heading.parse(section.payload))
+  } else if blocks.add_section(section.block, section.number, section.payload.size) is some(slot) {
     // A section that's too long for its slot makes its block damaged, so it's never read back.
-    slot = block.add_section(section.number, section.payload.size, edit spool_end) else return
     spool.write(slot * full_size, section.payload.first_items(full_size))
-  } else if heading.parse(section.payload) is some(parsed) {
-    block.add_heading(parsed)
   }
 }
 
 // Saves each whole block, and tells `report` what became of every block.
 pub fn Decoder.finish(edit self, report: fn(BlockId, read Heading?, Outcome)) {
   _lock = @folder.lock()  // Without it, a run that wants the same name as another would fail.
-  for id, block in @blocks {
+  for id, block in @blocks.by_id {
     report(id, block.heading(), recover(id, block, edit @spool, @folder))
   }
 }
@@ -72,6 +64,11 @@ fn recover(id: BlockId, block: Block, edit spool: Spool, folder: io.Folder) -> O
 
   claim if succeeds and result is :saved(_) {
     Block.damage(block) returned none and has_digest(block, _, _) returned true
+  }
+
+  // What the first check found is what's reported.
+  claim if succeeds and block.damage() is some(found) {
+    result is :damaged(damage) and damage == found
   }
 
   if block.damage() is some(damage) { return :damaged(damage) }
@@ -93,9 +90,13 @@ fn recover(id: BlockId, block: Block, edit spool: Spool, folder: io.Folder) -> O
   }
 }
 
+fn read_file<E>(block: Block, edit spool: Spool, add: fn([u8]) fails E | io.Error) {
+  for piece in block.pieces() { spool.read_with(piece.spooled_at, piece.size, add) }
+}
+
 fn has_digest(block: Block, heading: Heading, edit spool: Spool) -> Bool {
   var hash = sha256.Sha256.new()
-  block.each_piece((at, size) => spool.read_with(at, size, bytes => hash.add(bytes)))
+  read_file(block, edit spool, bytes => hash.add(bytes))
   digest_of(hash) == heading.digest
 }
 
@@ -104,10 +105,7 @@ fn save_new(block: Block, edit spool: Spool, folder: io.Folder, name: FileName) 
   if folder.exists(name) { return false }
   options = file_changes.SaveOptions { mode: 0o666, overwrite: :nothing }
   file_changes.save_many((edit batch) => {
-    batch.stage(folder, name, options, add => {
-      block.each_piece((at, size) => spool.read_with(at, size, add))
-    })
-
+    batch.stage(folder, name, options, add => read_file(block, edit spool, add))
     batch.commit()
   }) catch io.Error { reason: :exists, .. } {
     return false

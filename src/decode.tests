@@ -18,7 +18,7 @@ fn decoder_after(arrivals: [(u32, Int)]) -> Decoder {
 // The blocks are the only part of a decoder that can grow, and copying them shows how far.
 fn memory_after(arrivals: [(u32, Int)]) -> Int {
   decoder = decoder_after(arrivals)
-  var copies = List<Map<BlockId, Block>>()
+  var copies = List<Blocks>()
   sim.bytes_allocated(() => copies.push(decoder.blocks))
 }
 

@@ -1,0 +1,43 @@
+// All the blocks that have been seen, which share one spool.
+import ./block { Block }
+import ./heading { Heading }
+import ./section { BlockId, Number }
+
+// They're in the order in which they first appeared.
+pub type Blocks { pub readonly by_id: Map<BlockId, Block>, spool_end: Size = 0 }
+  claim every _, block in @by_id { block.layout.is_before(@spool_end) }
+  // No two blocks have taken the same slot.
+  claim every id, block in @by_id {
+    every other_id, other in @by_id { id == other_id or block.layout.is_apart_from(other.layout) }
+  }
+
+pub fn Blocks.new() -> Blocks { Blocks { by_id: Map() } }
+
+// A section 0 that can't be read as a heading only shows that there's such a block.
+pub fn Blocks.add_heading(edit self, id: BlockId, take heading: Heading?) {
+  edit block = @by_id.get_or_insert_by(id, () => Block.new())
+  if take heading is some(parsed) { block.add_heading(parsed) }
+}
+
+// Returns the spool's slot for the section's bytes, or none if it has one already.
+pub fn Blocks.add_section(edit self, id: BlockId, number: Number, size: Size) -> Size? {
+  require number >= 1
+
+  // No section's bytes are ever written over, whichever block it belongs to.
+  claim if result is some(slot) {
+    every _, block in old @by_id {
+      every other: Int { block.layout.slots.get(other) != slot }
+    }
+  }
+
+  claim if result is some(slot) {
+    @by_id.get(id) is some(block) and block.layout.slots.get(number) == slot
+  }
+
+  claim every other: BlockId {
+    other == id or identical(@by_id.get(other), (old @by_id).get(other))
+  }
+
+  edit block = @by_id.get_or_insert_by(id, () => Block.new())
+  block.add_section(number, size, edit @spool_end)
+}
