@@ -46,7 +46,8 @@
 - A block that's quoted several times gives one file, and its copies fill each other's gaps. If they
   disagree about a section despite its CRC, the first is used, and the digest decides whether it's
   whole. If they disagree about its length, the block is damaged.
-- Two different files with the same 32-bit id are reported as one damaged block.
+- Two different files with the same 32-bit id are reported as one damaged block. The first heading
+  gives its name, and says which sections are missing.
 - In a saved name, `_` replaces `/`, `\`, `:`, control characters, and a first `.` or `-`.
 - If the name is taken by other contents, the block's id goes in front, as in `1a2b3c4d-photo.jpg`,
   and then a count too. If it's taken by the same contents, the block is whole and nothing is saved.

@@ -25,7 +25,7 @@ spec fn has_arrived(arrivals: [Arrival], number: Int) -> Bool {
 
 pub type Damage =
   | no_heading(missing: List<Span>, last_seen: Number)
-  | rival_headings
+  | rival_headings(missing: List<Span>)  // what's missing according to the first heading
   | missing(List<Span>)
   | wrong_length
   | wrong_digest
@@ -83,8 +83,10 @@ pub fn Block.damage(self) -> Damage? {
   claim (result is none) == @is_whole()
 
   // A gap is always reported with the list of missing sections, which is exact.
-  claim if @heading is some(heading) and not @has_rival_heading {
-    if has_gap(arrivals, heading.size) {
+  claim if @heading is some(heading) {
+    if @has_rival_heading {
+      result is some(:rival_headings(spans)) and lists_gaps(spans, arrivals, heading.size)
+    } else if has_gap(arrivals, heading.size) {
       result is some(:missing(spans)) and lists_gaps(spans, arrivals, heading.size)
     } else {
       result is none | some(:wrong_length)
@@ -109,8 +111,8 @@ pub fn Block.damage(self) -> Damage? {
     return :no_heading(missing_sections(runs, last_seen), last_seen)
   }
 
-  if @has_rival_heading { return :rival_headings }
   missing = missing_sections(runs, section_count(heading.size))
+  if @has_rival_heading { return :rival_headings(missing) }
   if not missing.is_empty() {
     prove is_listed(missing, missing[0].first)
     prove is_missing(missing[0].first, arrivals, heading.size)

@@ -68,7 +68,7 @@ test "a heading may be repeated, but not contradicted" {
   block.add_heading(heading_of(5))
   expect block.damage() is none
   block.add_heading(heading_of(6))
-  expect block.damage() == :rival_headings
+  expect block.damage() == :rival_headings([])
 }
 
 test "with no heading, the gaps before the last section are still listed" {

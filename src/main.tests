@@ -159,6 +159,15 @@ test "a block whose lines each pass their CRC may still be damaged" with scenari
         right + forged_heading("g", 5, "hello") + forged(1, "hello"),
         "it has two headings that disagree",
       ),
+      (
+        right + forged_heading("g", 0, ""),
+        "missing section 1, and it has two headings that disagree",
+      ),
+      (forged_heading("f", 90, "") + forged(1, "short"), "missing sections 2-3"),
+      (
+        forged_heading("f", 50, "") + forged(2, "x".repeat(10)) + forged(1, "x".repeat(279)),
+        "its length isn't the one in its heading",
+      ),
       (forged_heading("f", 40 << 50, ""), "missing sections 1-1125899906842624"),
     ] {
       expect decode_text(text) == damaged("f: {report}")
@@ -167,6 +176,23 @@ test "a block whose lines each pass their CRC may still be damaged" with scenari
 
     expect decode_text(forged(0, "too short"))
       == damaged("block 00000001: missing section 0, and any after 0")
+  })
+}
+
+test "a section that's too long, or a forged repeat, can't touch another's bytes" with scenarios {
+  with_tool(() => {
+    first = forged_heading("f", 5, "hello") + forged(1, "hello")
+    expect decode_text(first + forged(1, "howdy")) == CommandResult { stdout: "whole: f\n" }
+    expect read_file("out/f") == "hello"
+
+    // The forged block has a slot to spare for section 3, right before the note's.
+    spare = forged(1, "a") + "{note_lines[1]}\n" + forged(2, "b") + note_block
+    expect decode_text(spare + forged(3, "x".repeat(279))) == CommandResult {
+      exit_code: 1,
+      stdout: "damaged: block 00000001: missing section 0, and any after 3\nwhole: note.txt\n",
+    }
+
+    expect read_file("out/note.txt") == note
   })
 }
 

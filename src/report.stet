@@ -21,7 +21,10 @@ fn reason(damage: Damage) -> Text {
       "missing {sections(known)}, and any after {last_seen}"
     }
     :missing(missing) => "missing {sections(missing)}"
-    :rival_headings => "it has two headings that disagree"
+    :rival_headings(missing) => {
+      gaps = if missing.is_empty() { "" } else { "missing {sections(missing)}, and " }
+      "{gaps}it has two headings that disagree"
+    }
     :wrong_length => "its length isn't the one in its heading"
     :wrong_digest => "its contents don't match the digest in its heading"
   }
