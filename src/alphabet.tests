@@ -37,7 +37,7 @@ test "unpacking undoes packing, wherever the symbols are cut" (bytes: List<u8>, 
 test "symbols that don't fit are refused" {
   var progress = Progress.new(), out = [u8(0); 3]
   expect not progress.unpack("111111", edit out)
-  expect progress == Progress.new() and out == [0, 0, 0]
+  expect (progress.size, progress.bits, progress.bit_count) == (0, 0, 0) and out == [0, 0, 0]
 }
 
 test "a spare symbol, or padding that isn't zero, is not an end" {
