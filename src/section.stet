@@ -13,8 +13,10 @@
 
 must not panic
 
+part proofs/section
+
 import crc
-import ./alphabet { Progress }
+import ./alphabet { Progress, is_symbol, packing }
 
 pub const opener: u8 = '{'
 pub const closer: u8 = '}'
@@ -36,17 +38,31 @@ pub type Number = Int where 0 <= it <= max_number
 pub type BlockId = distinct u32
 pub data Section { block: BlockId, number: Number, payload: [u8] } where payload.size <= max_payload
 
+// The bytes that a section's symbols stand for, as the top of this file gives them.
+pub spec fn Section.frame(self) -> [u8] {
+  id_and_payload = u32(@block).le_bytes()[..] + @payload
+  of_number = crc.crc32_of(0, u64(@number).le_bytes())
+  id_and_payload + crc.crc32_of(of_number, id_and_payload).le_bytes()[..]
+}
+
+// What stands between the braces of its line.
+pub spec fn Section.symbols(self) -> [u8] { signed_decimal(@number) + [','] + packing(@frame()) }
+
 fn checksum(number: Number, id_and_payload: [u8]) -> u32 {
   crc.crc32(crc.crc32(0, u64(number).le_bytes()), id_and_payload)
 }
 
 // Appends the section's line, with its line break.
 pub fn Section.write(self, edit text: List<u8>) {
+  claim text == old text + ['{'] + @symbols() + ['}', '\n']
+
   var bytes = [u8(0); max_bytes]
   crc_at = id_size + @payload.size
   bytes.store_le32(0, u32(@block))
   bytes[id_size..crc_at].copy_from(@payload)
   bytes.store_le32(crc_at, checksum(@number, bytes[..crc_at]))
+  prove bytes[..crc_at] == u32(@block).le_bytes()[..] + @payload
+  prove bytes[..crc_at + crc_size] == @frame()
 
   text.push(opener)
   text.extend_number(@number, 10)
@@ -56,37 +72,85 @@ pub fn Section.write(self, edit text: List<u8>) {
 }
 
 // A section that's being read. Its symbols can arrive in pieces of any size.
-pub type Draft { pub readonly place: Place, bytes: [u8; max_bytes] }
+pub type Draft {
+  pub readonly place: Place,
+  bytes: [u8; max_bytes],
+  pub readonly is_closed: Bool = false,
+}
+  claim if @is_closed { has_right_crc(@place, @bytes) }
 
 // How far a draft has got.
-pub type Place { stage: Stage = :number, number: Number = 0, progress: Progress }
+pub type Place {
+  stage: Stage = :number,
+  number: Number = 0,
+  progress: Progress,
+  pub readonly symbols: ProofOnly<List<u8>> = proof_only([]),  // all that it has had
+}
+  claim is_after(@symbols, @stage, @number, @progress.symbols)
 
-type Stage = number | bytes | spoiled | closed
+type Stage = number | bytes | spoiled
+
+// Whether its bytes are those of its symbols, which a rewind to just any place wouldn't keep true.
+pub spec fn Draft.is_sound(self) -> Bool { @place.progress.has_filled(@bytes) }
+
+// Whether it has unpacked this section's bytes, with the CRC that's right for them, and no more.
+pub spec fn Draft.holds(self, section: Section) -> Bool {
+  @place.number == section.number
+    and @place.progress.size <= max_bytes
+    and @bytes[..@place.progress.size] == section.frame()
+}
+
+pub spec fn Draft.can_close(self) -> Bool { has_right_crc(@place, @bytes) }
 
 pub fn Place.start() -> Place { Place { progress: Progress.new() } }
 
 pub fn Draft.new() -> Draft { Draft { place: Place.start(), bytes: [0; max_bytes] } }
 
 // Forgets the symbols that were added since it was at this place.
-pub fn Draft.rewind(edit self, earlier: Place) { @place = earlier }
+pub fn Draft.rewind(edit self, earlier: Place) {
+  claim @place.symbols == earlier.symbols
+  claim if earlier.symbols.is_empty() { @is_sound() }
+
+  @is_closed = false
+  @place = earlier
+}
 
 // Whether it has had symbols that no section could begin with.
-pub fn Draft.is_spoiled(self) -> Bool { @place.stage == :spoiled }
+pub fn Draft.is_spoiled(self) -> Bool {
+  claim result == is_hopeless(@place.symbols)
+
+  @place.stage == :spoiled
+}
 
 pub fn Draft.add(edit self, symbols: [u8]) {
+  claim @place.symbols == old @place.symbols + symbols
+  claim if (old self).is_sound() { @is_sound() }
+
+  @is_closed = false
   edit place = @place
+  spec before = place.symbols
   var at = 0
   while place.stage == :number and at < symbols.size {
+    invariant place.symbols == before + symbols[..at]
+    invariant identical(place.progress, old @place.progress)
+
     place.add_to_number(symbols[at])
     at += 1
   }
 
+  proof reads_on(place.symbols, symbols[at..])
   if place.stage == :bytes and not place.progress.unpack(symbols[at..], edit @bytes) {
     place.stage = :spoiled
   }
+
+  place.symbols = proof_only(place.symbols + symbols[at..])
 }
 
 fn Place.add_to_number(edit self, symbol: u8) {
+  proved require @stage == :number
+  claim @symbols == old @symbols + [symbol] and identical(@progress, old @progress)
+
+  @symbols = proof_only(@symbols + [symbol])
   if symbol == ',' {
     @stage = :bytes
   } else if symbol.to_digit(10) is some(digit) and Number.of(@number * 10 + digit) is some(number) {
@@ -98,19 +162,42 @@ fn Place.add_to_number(edit self, symbol: u8) {
 
 // Ends the draft and returns true, if the symbols so far make a whole section whose CRC is right.
 pub fn Draft.close(edit self) -> Bool {
-  Place { stage, number, progress } = @place
+  claim result == @is_closed and @is_closed == (old self).can_close()
+  claim identical(self, Draft { ..old self, is_closed: @is_closed })
+
+  Place { stage, number, progress, .. } = @place
   crc_at = progress.size - crc_size
-  is_whole = stage == :bytes
+  @is_closed = stage == :bytes
     and progress.is_at_end()
     and id_size <= crc_at <= id_size + max_payload
     and @bytes.load_le32(crc_at) == checksum(number, @bytes[..crc_at])
-  if is_whole { @place.stage = :closed }
-  is_whole
+  @is_closed
 }
 
 // Returns none unless the draft has been closed.
 pub fn Draft.section(self) -> Section? {
-  if @place.stage != :closed { return none }
+  claim (result is not none) == @is_closed
+  claim if result is some(section) { @holds(section) }
+
+  if not @is_closed { return none }
   payload = try @bytes[..max_bytes - crc_size].slice(id_size, @place.progress.size - crc_size)
   Section { block: BlockId(@bytes.load_le32(0)), number: @place.number, payload }
+}
+
+// A draft that has had a section's symbols can be closed, and holds that section and no other.
+pub proof fn reads_back(draft: Draft, sent: Section) {
+  require draft.is_sound(), draft.place.symbols == sent.symbols()
+
+  claim draft.can_close()
+  claim every found: Section { draft.holds(found) == (found == sent) }
+
+  line_is_parsed(sent)
+  alphabet.unpacks(draft.place.progress, draft.bytes, sent.frame())
+  frame_has_parts(sent)
+  prove draft.bytes[..sent.frame().size - crc_size] == sent.frame()[..sent.frame().size - crc_size]
+  prove every found: Section {
+    if draft.holds(found) { found == sent }
+  } by {
+    frame_has_parts(found)
+  }
 }
