@@ -2,7 +2,7 @@
 
 must not panic
 
-import ./alphabet { symbol_set }
+import ./alphabet { is_symbol, symbol_set }
 import ./section { closer, opener }
 
 // A mark is any byte that has no other class, so it covers punctuation and all that isn't ASCII.
@@ -24,4 +24,9 @@ fn class_table() -> [Class; 256] {
   by_byte
 }
 
-pub fn class_of(byte: u8) -> Class { classes[byte] }
+pub fn class_of(byte: u8) -> Class {
+  claim (result == :symbol) == is_symbol(byte)
+  claim (result == :open) == (byte == '{') and (result == :close) == (byte == '}')
+
+  classes[byte]
+}

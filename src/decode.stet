@@ -14,6 +14,7 @@ import ./spool { Spool }
 pub type Outcome = saved(FileName) | damaged(Damage)
 
 pub type Decoder { folder: io.Folder, scanner: Scanner, spool: Spool, blocks: Blocks }
+  claim @scanner.is_in_step()
 
 pub fn Decoder.new(folder: Path) -> Decoder {
   opened = io.Folder.open_or_create(folder)
@@ -31,8 +32,13 @@ pub fn Decoder.read(edit self, take message: io.Reader) {
 }
 
 fn Decoder.scan(edit self, chunk: [u8]) {
+  // The scanner gets every byte, once and in order.
+  claim if succeeds { @scanner.text == old @scanner.text + chunk }
+
   var at = 0
   while at < chunk.size {
+    invariant at <= chunk.size and @scanner.text == old @scanner.text + chunk[..at]
+
     at += @scanner.read(chunk[at..])
     section = @scanner.section() else continue
     add_section(section, edit @blocks, edit @spool)

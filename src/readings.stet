@@ -5,7 +5,7 @@
 must not panic
 
 import arrays
-import ./section { Draft, Place, Section }
+import ./section { Draft, Place, Section, is_hopeless }
 
 // Where a word stands.
 pub type Position =
@@ -80,6 +80,16 @@ pub type Readings { all: [Reading; way_count], count: Int = 1 } where 1 <= count
   // No reading is without a way, so there's always room for one more when two ways part.
   claim every i in 0..@count { @all[i].ways != 0 }
   claim @all[..@count].sum(reading => reading.ways.count_ones()) == way_count
+  // The first reading is that of `every_word`.
+  claim (@all[0].ways & 1) == 1 and @all[0].draft.is_sound()
+
+// The first reading's symbols, from which nothing is ever dropped.
+pub spec fn Readings.symbols(self) -> [u8] { @all[0].draft.place.symbols }
+
+// Whether some reading has unpacked this section, with the right CRC.
+pub spec fn Readings.hold(self, section: Section) -> Bool {
+  any i in 0..@count { @all[i].draft.holds(section) }
+}
 
 pub fn Readings.new() -> Readings {
   start = Place.start()
@@ -88,6 +98,8 @@ pub fn Readings.new() -> Readings {
 }
 
 pub fn Readings.begin_section(edit self) {
+  claim @symbols().is_empty()
+
   @count = 1
   edit first = @all[0]
   first.ways = all_ways
@@ -97,15 +109,21 @@ pub fn Readings.begin_section(edit self) {
 }
 
 pub fn Readings.begin_line(edit self) {
+  claim @symbols() == (old self).symbols()
+
   for edit reading in @all[..@count] { reading.line_start = reading.draft.place }
 }
 
 // Adds a word, or a part of one. `end_word` may take it out again.
 pub fn Readings.add(edit self, symbols: [u8]) {
+  claim @symbols() == (old self).symbols() + symbols
+
   for edit reading in @all[..@count] { reading.draft.add(symbols) }
 }
 
 pub fn Readings.end_word(edit self, position: Position, look: Look) {
+  claim @symbols() == (old self).symbols()
+
   (drop_word, drop_line) = droppers[Int(position)][Int(look)]
   if drop_word != 0 { @drop(drop_word, :drop_word) }
   if drop_line != 0 { @drop(drop_line, :drop_line) }
@@ -113,11 +131,20 @@ pub fn Readings.end_word(edit self, position: Position, look: Look) {
 }
 
 // The line's symbols so far have turned out to spell the prefix.
-pub fn Readings.end_spelling(edit self) { @drop(u16(1) << Int(Way.no_spelling), :drop_line) }
+pub fn Readings.end_spelling(edit self) {
+  claim @symbols() == (old self).symbols()
+
+  @drop(u16(1) << Int(Way.no_spelling), :drop_line)
+}
 
 // If only some of a reading's ways drop the word or the line, they go on in a copy of it.
 fn Readings.drop(edit self, ways: Ways, effect: Effect) {
+  proved require (ways & 1) == 0
+  claim @symbols() == (old self).symbols()
+
   for i in 0..@count {
+    invariant @symbols() == (old self).symbols()
+
     dropping = @all[i].ways & ways
     if dropping == 0 { continue }
     edit reading = @all[if dropping == @all[i].ways { i } else { @split(i, dropping) }]
@@ -128,6 +155,8 @@ fn Readings.drop(edit self, ways: Ways, effect: Effect) {
 // Moves some of a reading's ways to a copy of it, and returns the copy's index.
 fn Readings.split(edit self, i: Int, ways: Ways) -> Int {
   require 0 <= i < @count, ways != 0, ways != @all[i].ways, (ways & @all[i].ways) == ways
+  proved require (ways & 1) == 0
+  claim @symbols() == (old self).symbols() and result == old @count and @count == result + 1
 
   spec shared = @all[i].ways
   prove ways.count_ones() + (shared ^ ways).count_ones() == shared.count_ones() by bits
@@ -149,11 +178,27 @@ proof fn sum_exceeds_count(readings: [Reading], i: Int) {
 }
 
 pub fn Readings.are_spoiled(self) -> Bool {
+  claim if result { is_hopeless(@symbols()) }
+
   @all[..@count].all(reading => reading.draft.is_spoiled())
 }
 
 // Closes the first reading that makes a whole section, and returns whether there was one.
 pub fn Readings.close(edit self) -> Bool {
+  claim @symbols() == (old self).symbols()
+  claim every sent: Section {
+    if @symbols() == sent.symbols() { result and @section() == sent }
+  }
+
+  prove every sent: Section {
+    if @symbols() == sent.symbols() {
+      @all[0].draft.can_close()
+        and every found: Section { @all[0].draft.holds(found) == (found == sent) }
+    }
+  } by {
+    section.reads_back(@all[0].draft, sent)
+  }
+
   for edit reading in @all[..@count] {
     if reading.draft.close() { return true }
   }
@@ -162,6 +207,9 @@ pub fn Readings.close(edit self) -> Bool {
 }
 
 pub fn Readings.section(self) -> Section? {
+  claim if result is some(section) { @hold(section) }
+  claim if @all[0].draft.is_closed { result is some(section) and @all[0].draft.holds(section) }
+
   for reading in @all[..@count] {
     if reading.draft.section() is some(section) { return section }
   }

@@ -3,13 +3,15 @@
 
 must not panic
 
-import ./alphabet { symbol_set }
+part proofs/scanner
+
+import ./alphabet { is_symbol, symbol_set }
 import ./byte_class { Class, class_of }
 import ./prefix {
   LineSymbols, Prefix, Spelling, Token, empty_word, mark_token, max_prefix, word_token,
 }
 import ./readings { Look, Position, Readings }
-import ./section { Section, opener }
+import ./section { Section, is_hopeless, opener }
 
 // In every state but the first, a section is open.
 table State   | position: Position {
@@ -53,9 +55,42 @@ pub type Scanner {
   line_symbols: LineSymbols,
   may_learn: Bool = true,  // no section has begun or ended on this line
   has_section: Bool = false,
+  pub readonly text: ProofOnly<List<u8>> = proof_only([]),  // all that it has read
 } where 0 <= line_size <= max_prefix
 
+// The symbols since the text's last brace, if that's an opening one.
+spec fn open_symbols(text: [u8]) -> [u8]? {
+  last = try text.last()
+  if last == '{' { return [] }
+  if last == '}' { return none }
+  before = try open_symbols(text[..text.size - 1])
+  if is_symbol(last) { before + [last] } else { before }
+}
+
+// The text ends with the section's line, whatever marks, blanks and line breaks are inside that.
+pub spec fn ends_with_line(text: [u8], section: Section) -> Bool {
+  text.last() == '}' and open_symbols(text[..text.size - 1]) == section.symbols()
+}
+
+// Any text at all may come before the line, and any bytes but braces and symbols may be added to
+// it.
+pub proof fn marks_are_ignored(before: [u8], inside: [u8], section: Section) {
+  require not inside.has('{'), not inside.has('}')
+  require inside.filter(byte => is_symbol(byte)) == section.symbols()
+
+  claim ends_with_line(before + ['{'] + inside + ['}'], section)
+
+  keeps_symbols(before + ['{'], inside)
+  prove (before + ['{'] + inside + ['}'])[..before.size + 1 + inside.size]
+    == before + ['{'] + inside
+}
+
+// If the text so far has a section open, the scanner has kept every symbol of it.
+pub spec fn Scanner.is_in_step(self) -> Bool { follows(@text, @state, @readings.symbols()) }
+
 pub fn Scanner.new() -> Scanner {
+  claim result.text.is_empty() and result.is_in_step()
+
   Scanner {
     readings: Readings.new(),
     prefix: Prefix.new(),
@@ -67,19 +102,38 @@ pub fn Scanner.new() -> Scanner {
 
 // Returns the section that the last `read` stopped at, if it stopped at one.
 pub fn Scanner.section(self) -> Section? {
+  // Nothing is handed over unless its bytes were unpacked along with the right CRC for them.
+  claim if result is some(section) { @readings.hold(section) }
+
   if @has_section { @readings.section() } else { none }
 }
 
 // Reads as far as the end of the next section, or else all of the chunk, and returns the number of
 // bytes that it read.
 pub fn Scanner.read(edit self, chunk: [u8]) -> Size {
+  proved require @is_in_step()
+
   claim result <= chunk.size and (result > 0 or chunk.is_empty())
+  claim @text == old @text + chunk[..result] and @is_in_step()
+
+  // It never reads past the end of a section's line, and there it hands over just that section.
+  claim every sent: Section {
+    every size in 1..=result {
+      if ends_with_line(old @text + chunk[..size], sent) { size == result and @section() == sent }
+    }
+  }
+
   claim never allocates
   claim terminates
 
   @has_section = false
   var at = 0, line_at = 0
   while at < chunk.size {
+    invariant @text == old @text and not @has_section
+    invariant follows(@text + chunk[..at], @state, @readings.symbols())
+    invariant ends_no_line(@text, chunk, at)
+
+    proof steps_over_byte(@text, chunk, at)
     class = class_of(chunk[at])
     if class != :symbol and @word.take() is some(word) { @end_word(word, chunk[at]) }
 
@@ -90,10 +144,14 @@ pub fn Scanner.read(edit self, chunk: [u8]) -> Size {
         @begin_line()
         line_at = next
       }
-      :skip_chatter => next += chunk[next..].find_in_or_end(chatter_ends)
+      :skip_chatter => {
+        next += chunk[next..].find_in_or_end(chatter_ends)
+        proof steps_over_chatter(@text, chunk, at, next)
+      }
       :read_symbols => {
         next = chunk.skip(next, symbol_set)
         @read_symbols(chunk[at..next])
+        proof steps_over_word(@text, chunk, at, next)
       }
       :drop_blank => {}
       :drop_mark => @drop_mark(chunk[at])
@@ -102,6 +160,7 @@ pub fn Scanner.read(edit self, chunk: [u8]) -> Size {
         @state = :chatter
         @may_learn = false
         @has_section = true
+        @text = proof_only(@text + chunk[..next])
         return next
       } else {
         @drop_mark(chunk[at])
@@ -112,6 +171,7 @@ pub fn Scanner.read(edit self, chunk: [u8]) -> Size {
   }
 
   @keep_line(chunk[line_at..])
+  @text = proof_only(@text + chunk)
   chunk.size
 }
 

@@ -184,6 +184,13 @@ pub fn Draft.section(self) -> Section? {
   Section { block: BlockId(@bytes.load_le32(0)), number: @place.number, payload }
 }
 
+// What `write` puts between the braces is all symbols, and never spoils a draft.
+pub proof fn has_only_symbols(section: Section) {
+  claim section.symbols().all(byte => is_symbol(byte)) and not is_hopeless(section.symbols())
+
+  line_is_parsed(section)
+}
+
 // A draft that has had a section's symbols can be closed, and holds that section and no other.
 pub proof fn reads_back(draft: Draft, sent: Section) {
   require draft.is_sound(), draft.place.symbols == sent.symbols()
