@@ -73,15 +73,16 @@ const droppers = arrays.map(Position.all, position => arrays.map(Look.all, look 
   (ways_that(:drop_word, position, look), ways_that(:drop_line, position, look))
 }))
 
-// Ways share a reading until they disagree, so most sections are only unpacked once or twice.
-type Reading { ways: Ways, draft: Draft, word_start: Place, line_start: Place }
+type Reading { draft: Draft, word_start: Place, line_start: Place }
 
-pub type Readings { all: [Reading; way_count], count: Int = 1 } where 1 <= count <= way_count
+// Ways share a reading until they disagree, so most sections are only unpacked once or twice.
+pub type Readings { all: [Reading; way_count], ways: [Ways; way_count], count: Int = 1 }
+  where 1 <= count <= way_count
   // No reading is without a way, so there's always room for one more when two ways part.
-  claim every i in 0..@count { @all[i].ways != 0 }
-  claim @all[..@count].sum(reading => reading.ways.count_ones()) == way_count
+  claim every i in 0..@count { @ways[i] != 0 }
+  claim @ways[..@count].sum(ways => ways.count_ones()) == way_count
   // The first reading is that of `every_word`.
-  claim (@all[0].ways & 1) == 1 and @all[0].draft.is_sound()
+  claim (@ways[0] & 1) == 1 and @all[0].draft.is_sound()
 
 // The first reading's symbols, from which nothing is ever dropped.
 pub spec fn Readings.symbols(self) -> [u8] { @all[0].draft.place.symbols }
@@ -93,16 +94,16 @@ pub spec fn Readings.hold(self, section: Section) -> Bool {
 
 pub fn Readings.new() -> Readings {
   start = Place.start()
-  reading = Reading { ways: all_ways, draft: Draft.new(), word_start: start, line_start: start }
-  Readings { all: [reading; way_count] }
+  reading = Reading { draft: Draft.new(), word_start: start, line_start: start }
+  Readings { all: [reading; way_count], ways: [all_ways; way_count] }
 }
 
 pub fn Readings.begin_section(edit self) {
   claim @symbols().is_empty()
 
   @count = 1
+  @ways[0] = all_ways
   edit first = @all[0]
-  first.ways = all_ways
   first.draft.rewind(Place.start())
   first.word_start = Place.start()
   first.line_start = Place.start()
@@ -145,36 +146,35 @@ fn Readings.drop(edit self, ways: Ways, effect: Effect) {
   for i in 0..@count {
     invariant @symbols() == (old self).symbols()
 
-    dropping = @all[i].ways & ways
+    dropping = @ways[i] & ways
     if dropping == 0 { continue }
-    edit reading = @all[if dropping == @all[i].ways { i } else { @split(i, dropping) }]
+    edit reading = @all[if dropping == @ways[i] { i } else { @split(i, dropping) }]
     reading.draft.rewind(if effect == :drop_word { reading.word_start } else { reading.line_start })
   }
 }
 
 // Moves some of a reading's ways to a copy of it, and returns the copy's index.
 fn Readings.split(edit self, i: Int, ways: Ways) -> Int {
-  require 0 <= i < @count, ways != 0, ways != @all[i].ways, (ways & @all[i].ways) == ways
+  require 0 <= i < @count, ways != 0, ways != @ways[i], (ways & @ways[i]) == ways
   proved require (ways & 1) == 0
   claim @symbols() == (old self).symbols() and result == old @count and @count == result + 1
 
-  spec shared = @all[i].ways
+  spec shared = @ways[i]
   prove ways.count_ones() + (shared ^ ways).count_ones() == shared.count_ones() by bits
   prove shared.count_ones() >= 2
-  proof sum_exceeds_count(@all[..@count], i)
+  proof sum_exceeds_count(@ways[..@count], i)
 
   @all[@count] = @all[i]
-  @all[@count].ways = ways
-  @all[i].ways ^= ways
+  @ways[@count] = ways
+  @ways[i] ^= ways
   @count += 1
   @count - 1
 }
 
-proof fn sum_exceeds_count(readings: [Reading], i: Int) {
-  require 0 <= i < readings.size, every reading in readings { reading.ways != 0 }
+proof fn sum_exceeds_count(sets: [Ways], i: Int) {
+  require 0 <= i < sets.size, every ways in sets { ways != 0 }
 
-  claim readings.sum(reading => reading.ways.count_ones())
-    >= readings.size - 1 + readings[i].ways.count_ones()
+  claim sets.sum(ways => ways.count_ones()) >= sets.size - 1 + sets[i].count_ones()
 }
 
 pub fn Readings.are_spoiled(self) -> Bool {
