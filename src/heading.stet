@@ -34,6 +34,7 @@ pub fn digest_of(hash: sha256.Sha256) -> Digest {
 
 pub fn Heading.payload(self) -> List<u8> {
   claim result.size <= max_payload
+  claim parse(result) == self
 
   var payload = List<u8>()
   payload.put_le64(u64(@size))

@@ -5,9 +5,25 @@ import system
 import ./decode { Decoder }
 import ./encode
 import ./report
+import ./spool
 
 // A file is only ever saved by the function that checks its block first.
 claim never uses file_changes.save_many except [decode.recover]
+
+// That's the only way in which it changes a file that has a name, and it never asks to replace one.
+claim never uses files except [
+  files.read,
+  io.Folder.open_or_create,
+  io.Folder.lock,
+  io.Folder.sync_all,
+  file_changes.save_many,
+  file_changes.SaveBatch.stage,
+  file_changes.SaveBatch.commit,
+  spool.Spool.new,
+  spool.Spool.flush,
+]
+
+claim before file_changes.SaveBatch.stage(_, _, _, options, _) { options.overwrite == :nothing }
 
 // Turns files into lines that survive mail and chat, and recovers them.
 data Options { command: Command }
