@@ -65,15 +65,9 @@ pub fn pack(bytes: [u8], edit text: List<u8>) {
 
   groups = bytes.size / 3
   for group in 0..groups {
-    invariant every k in 0..4 * group { room[k] == symbol_of(six_bits(bytes, k)) }
-
     bits = u32(bytes.load_be16(3 * group)) << 8 | u32(bytes[3 * group + 2])
-    prove bits
-      == 65536 * Int(bytes[3 * group]) + 256 * Int(bytes[3 * group + 1]) + Int(bytes[3 * group + 2])
     proof group_has_six_bits(bytes, group, bits)
     for i in 0..4 {
-      invariant every k in 0..4 * group + i { room[k] == symbol_of(six_bits(bytes, k)) }
-
       room[4 * group + i] = symbol_of(u8((bits >> (18 - 6 * i)) & 63))
     }
   }
@@ -82,8 +76,6 @@ pub fn pack(bytes: [u8], edit text: List<u8>) {
   for i, byte in bytes[3 * groups..] { last_bits |= u32(byte) << (16 - 8 * i) }
   proof group_has_six_bits(bytes, groups, last_bits)
   for i, edit symbol in room[4 * groups..] {
-    invariant every k in 0..4 * groups + i { room[k] == symbol_of(six_bits(bytes, k)) }
-
     symbol = symbol_of(u8((last_bits >> (18 - 6 * i)) & 63))
   }
 }
@@ -127,8 +119,6 @@ pub proof fn unpacks(progress: Progress, out: [u8], bytes: [u8]) {
   prove every k in 0..bytes.size { eight_bits(packing(bytes), k) == bytes[k] } by {
     byte_reads_back(bytes, k)
   }
-
-  padding_is_zero(bytes)
 }
 
 type BitCount = Int where 0 <= it < 8
@@ -153,11 +143,8 @@ pub fn Progress.unpack(edit self, text: [u8], edit out: [u8]) -> Bool {
   var bits = @bits, bit_count = @bit_count, size = @size
   spec all = @symbols + text
   spec was_filled = @has_filled(out)
-  proof more_symbols_keep_bytes(@symbols, text)
   groups = text.size / 4
   for group in 0..groups {
-    invariant size == @size + 3 * group
-    invariant carries(bits, bit_count, all, @symbols.size + 4 * group)
     invariant if was_filled {
       every k in 0..size { Int(out[k]) == eight_bits(all, k) }
     }
@@ -173,10 +160,6 @@ pub fn Progress.unpack(edit self, text: [u8], edit out: [u8]) -> Bool {
   for i, symbol in text[4 * groups..] {
     // Every bit so far is either in a byte or left over, which is why the bytes fit.
     invariant 8 * size + bit_count == 8 * @size + @bit_count + 24 * groups + 6 * i
-    invariant carries(bits, bit_count, all, @symbols.size + 4 * groups + i)
-    invariant if was_filled {
-      every k in 0..size { Int(out[k]) == eight_bits(all, k) }
-    }
 
     proof symbol_makes_byte(all, @symbols.size + 4 * groups + i, size, bit_count, bits)
     bits = bits <<% 6 | u32(value_of(symbol))

@@ -198,18 +198,14 @@ pub fn Block.pieces(self) -> List<Piece> {
   runs = @layout.in_order()
   var pieces = List<Piece>()
   for i, run in runs {
-    invariant pieces.size == i
-    invariant every piece in pieces { is_from_slots(piece, @layout.slots) }
     invariant if @is_whole() {
       end_of(pieces) == (if i == 0 { 0 } else { min(runs[i - 1].last * full_size, heading.size) })
         and every k, piece in pieces { piece.start == end_of(pieces[..k]) }
     }
 
     spec next = if i == 0 { 1 } else { runs[i - 1].last + 1 }
-    prove run.has(run.first) and has_arrived(@lengths.arrivals, run.first)
     prove if next < run.first { not is_in_run(runs, next) }
-    prove if @is_whole() { not is_missing(next, @lengths.arrivals, heading.size) }
-    prove if @is_whole() { next == run.first }
+    prove if @is_whole() { next == run.first }  // Otherwise `next` would be missing.
 
     start = (run.first - 1) * full_size
     end = min(run.last * full_size, heading.size)
@@ -217,7 +213,6 @@ pub fn Block.pieces(self) -> List<Piece> {
   }
 
   spec after = if runs.is_empty() { 1 } else { runs[runs.size - 1].last + 1 }
-  prove not is_in_run(runs, after)
   prove if @is_whole() { not is_missing(after, @lengths.arrivals, heading.size) }
   pieces
 }

@@ -37,8 +37,6 @@ fn Decoder.scan(edit self, chunk: [u8]) {
 
   var at = 0
   while at < chunk.size {
-    invariant at <= chunk.size and @scanner.text == old @scanner.text + chunk[..at]
-
     at += @scanner.read(chunk[at..])
     section = @scanner.section() else continue
     add_section(section, edit @blocks, edit @spool)

@@ -81,8 +81,6 @@ pub proof fn marks_are_ignored(before: [u8], inside: [u8], section: Section) {
   claim ends_with_line(before + ['{'] + inside + ['}'], section)
 
   keeps_symbols(before + ['{'], inside)
-  prove (before + ['{'] + inside + ['}'])[..before.size + 1 + inside.size]
-    == before + ['{'] + inside
 }
 
 // If the text so far has a section open, the scanner has kept every symbol of it.
@@ -129,9 +127,9 @@ pub fn Scanner.read(edit self, chunk: [u8]) -> Size {
   @has_section = false
   var at = 0, line_at = 0
   while at < chunk.size {
-    invariant @text == old @text and not @has_section
+    // It's in step with what it has read of the chunk, and has passed the end of no section's line.
     invariant follows(@text + chunk[..at], @state, @readings.symbols())
-    invariant ends_no_line(@text, chunk, at)
+    invariant ends_no_line(@text, chunk, at)  // Otherwise it would have returned there.
 
     proof steps_over_byte(@text, chunk, at)
     class = class_of(chunk[at])

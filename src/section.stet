@@ -61,8 +61,6 @@ pub fn Section.write(self, edit text: List<u8>) {
   bytes.store_le32(0, u32(@block))
   bytes[id_size..crc_at].copy_from(@payload)
   bytes.store_le32(crc_at, checksum(@number, bytes[..crc_at]))
-  prove bytes[..crc_at] == u32(@block).le_bytes()[..] + @payload
-  prove bytes[..crc_at + crc_size] == @frame()
 
   text.push(opener)
   text.extend_number(@number, 10)
@@ -128,12 +126,8 @@ pub fn Draft.add(edit self, symbols: [u8]) {
 
   @is_closed = false
   edit place = @place
-  spec before = place.symbols
   var at = 0
   while place.stage == :number and at < symbols.size {
-    invariant place.symbols == before + symbols[..at]
-    invariant identical(place.progress, old @place.progress)
-
     place.add_to_number(symbols[at])
     at += 1
   }

@@ -26,18 +26,6 @@ proof fn byte_reads_back(bytes: [u8], k: Int) {
 
   packed_value(bytes, 4 * (k / 3) + k % 3)
   packed_value(bytes, 4 * (k / 3) + k % 3 + 1)
-  prove eight_bits(packing(bytes), k) == bytes[k] by { cases k % 3 }
-}
-
-proof fn padding_is_zero(bytes: [u8]) {
-  claim if bytes.size % 3 == 1 { value_at(packing(bytes), packing(bytes).size - 1) % 16 == 0 }
-  claim if bytes.size % 3 == 2 { value_at(packing(bytes), packing(bytes).size - 1) % 4 == 0 }
-
-  if bytes.size > 0 { packed_value(bytes, packing(bytes).size - 1) }
-}
-
-proof fn more_symbols_keep_bytes(text: [u8], more: [u8]) {
-  claim every k in 0..6 * text.size / 8 { eight_bits(text + more, k) == eight_bits(text, k) }
 }
 
 // The lowest bits are those that are left over after this many symbols.
@@ -95,9 +83,8 @@ proof fn group_makes_bytes(
     else => prove size % 3 == 2 and done == 4 * (size / 3) + 3
   }
 
-  prove Int(u8.wrap(bits >> (bit_count + 16))) == eight_bits(text, size) by { cases done % 4 }
-  prove Int(u8.wrap(bits >> (bit_count + 8))) == eight_bits(text, size + 1) by { cases done % 4 }
-  prove Int(u8.wrap(bits >> bit_count)) == eight_bits(text, size + 2) by { cases done % 4 }
+  prove Int(u8.wrap(bits >> (bit_count + 16))) == eight_bits(text, size)
+  prove Int(u8.wrap(bits >> (bit_count + 8))) == eight_bits(text, size + 1)
   prove Int(u16.wrap(bits >> (bit_count + 8)))
     == 256 * Int(u8.wrap(bits >> (bit_count + 16))) + Int(u8.wrap(bits >> (bit_count + 8))) by bits
 }

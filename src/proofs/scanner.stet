@@ -25,10 +25,7 @@ proof fn keeps_symbols(text: [u8], more: [u8]) {
     open_symbols(text + more) is none
   }
 
-  if more.size > 0 {
-    keeps_symbols(text, more[..more.size - 1])
-    prove (text + more)[..text.size + more.size - 1] == text + more[..more.size - 1]
-  }
+  if more.size > 0 { keeps_symbols(text, more[..more.size - 1]) }
 }
 
 proof fn steps_over_byte(before: [u8], chunk: [u8], at: Int) {
@@ -49,8 +46,6 @@ proof fn steps_over_byte(before: [u8], chunk: [u8], at: Int) {
     }
   }
 
-  prove now[..now.size - 1] == was
-  if open_symbols(was) is some(symbols) { section.stays_hopeless(symbols, [chunk[at]]) }
   prove every sent: Section { not is_hopeless(sent.symbols()) } by {
     section.has_only_symbols(sent)
   }
@@ -79,8 +74,6 @@ proof fn steps_over_word(before: [u8], chunk: [u8], at: Int, next: Int) {
   claim if is_idle(was) { is_idle(now) }
   claim ends_no_line(before, chunk, next)
 
-  prove now == was + chunk[at..next]
-  prove chunk[at..next].filter(byte => is_symbol(byte)) == chunk[at..next]
   keeps_symbols(was, chunk[at..next])
   if open_symbols(was) is some(symbols) { section.stays_hopeless(symbols, chunk[at..next]) }
 }

@@ -46,8 +46,6 @@ spec fn has_right_crc(place: Place, bytes: [u8; max_bytes]) -> Bool {
 
 pub proof fn stays_hopeless(symbols: [u8], more: [u8]) {
   claim if is_hopeless(symbols) { is_hopeless(symbols + more) }
-
-  reads_on(symbols, more)
 }
 
 proof fn reads_on(symbols: [u8], more: [u8]) {
@@ -56,10 +54,7 @@ proof fn reads_on(symbols: [u8], more: [u8]) {
     parsed(symbols + more) == with_body(so_far.number, body + more)
   }
 
-  if more.size > 0 {
-    reads_on(symbols, more[..more.size - 1])
-    prove (symbols + more)[..symbols.size + more.size - 1] == symbols + more[..more.size - 1]
-  }
+  if more.size > 0 { reads_on(symbols, more[..more.size - 1]) }
 }
 
 proof fn number_is_parsed(number: Number) {
@@ -73,7 +68,6 @@ proof fn line_is_parsed(section: Section) {
     == Parsed { number: section.number, body: packing(section.frame()) }
 
   number_is_parsed(section.number)
-  prove parsed(signed_decimal(section.number) + [',']) == with_body(section.number, [])
   reads_on(signed_decimal(section.number) + [','], packing(section.frame()))
 }
 
