@@ -1,6 +1,7 @@
 // All the blocks that have been seen, which share one spool.
 import ./block { Block }
 import ./heading { Heading }
+import ./lengths { Arrival }
 import ./section { BlockId, Number }
 
 // They're in the order in which they first appeared.
@@ -11,10 +12,17 @@ pub type Blocks { pub readonly by_id: Map<BlockId, Block>, spool_end: Size = 0 }
     every other_id, other in @by_id { id == other_id or block.layout.is_apart_from(other.layout) }
   }
 
+// The sections that have arrived for this id, in order and with repeats.
+spec fn Blocks.arrivals(self, id: BlockId) -> [Arrival] {
+  if @by_id.get(id) is some(block) { block.lengths.arrivals } else { [] }
+}
+
 pub fn Blocks.new() -> Blocks { Blocks { by_id: Map() } }
 
 // A section 0 that can't be read as a heading only shows that there's such a block.
 pub fn Blocks.add_heading(edit self, id: BlockId, take heading: Heading?) {
+  claim every any_id: BlockId { @arrivals(any_id) == (old self).arrivals(any_id) }
+
   edit block = @by_id.get_or_insert_by(id, () => Block.new())
   if take heading is some(parsed) { block.add_heading(parsed) }
 }
@@ -22,6 +30,9 @@ pub fn Blocks.add_heading(edit self, id: BlockId, take heading: Heading?) {
 // Returns the spool's slot for the section's bytes, or none if it has one already.
 pub fn Blocks.add_section(edit self, id: BlockId, number: Number, size: Size) -> Size? {
   require number >= 1
+
+  claim @arrivals(id) == (old self).arrivals(id) + [Arrival { number, size }]
+  claim (result is none) == (old self).arrivals(id).any(arrival => arrival.number == number)
 
   // No section's bytes are ever written over, whichever block it belongs to.
   claim if result is some(slot) {
