@@ -10,14 +10,17 @@
   - a later wrap cuts a prefix or a name in two, or joins it to the data with no space
   - a later wrap moves a prefix such as `12:03 ann:`, which has a word with no mark after it, into
     the middle of a line
-  - a name that isn't part of the learned prefix, in a section whose data also has a mark right
-    after it. That's fine if the names end in `>`, and the data's marks don't begin with one
-  - a prefix that touches the data or has marks put inside it, unless it's the only text between
-    the pieces, has the same letters each time, and ends in the same number of digits
+  - a reply, or a name that isn't part of the learned prefix, in a section whose data also has a
+    mark right after it. That's fine if the names end in `>`, and the data's marks don't begin so
+  - a prefix that touches the data, or has marks put before or inside it, unless it's the only text
+    between the pieces, has the same letters each time, and ends in the same number of digits
   - a prefix of over 256 letters and digits, or of over 256 bytes if it ends in a number that grows
   - a `{` comes between the pieces of the line
   - a reply between the pieces has the block's own prefix, and either it's one bare word, or a
     piece has a blank or a mark inside it
+- **Does rule 6 allow a few bytes for each doubling?** I took it to. If two blocks are each in order
+  but their lines are mixed, each takes about 50 bytes more whenever its size doubles, which is at
+  most a few KB for a block of any size.
 - **Should a damaged block leave a partial file?** The spec says that it's never passed off as
   whole. A file with holes could be taken for the real one, so none is written.
 - **Where does the list of missing sections go?** It's printed on standard output, with a line for
@@ -52,5 +55,6 @@
 - If the name is taken by other contents, the block's id goes in front, as in `1a2b3c4d-photo.jpg`,
   and then a count too. If it's taken by the same contents, the block is whole and nothing is saved.
 - `decode` makes its folder if that's missing, and needs room there for all the sections that it
-  finds, as well as for the files. It saves nothing until its input ends, and two runs take turns.
+  finds, as well as for the files. If lines are mixed or out of order, the sections may take twice
+  their size. It saves nothing until its input ends, and two runs take turns.
 - If a file can't be saved, `decode` reports the blocks before it, and stops.
