@@ -82,7 +82,7 @@ pub fn LineSymbols.add(edit self, text: [u8]) {
   }
 }
 
-// Words and marks don't find a prefix that touches the data, as the X in "X{1,…" does, or one that
+// Words and marks don't find a prefix that touches the data, such as a bare X, or one that
 // had a mark put inside it. So it's also learned as its symbols alone. `matched` counts how far the
 // current line has got, and is `size` once there's nothing more to look for on it.
 pub type Spelling { symbols: [u8; max_prefix], size: Int = 0, matched: Int = 0 }

@@ -4,7 +4,6 @@
 
 must not panic
 
-import arrays
 import ./section { Draft, Place, Section, is_hopeless }
 
 // Where a word stands.
@@ -69,9 +68,23 @@ fn ways_that(wanted: Effect, position: Position, look: Look) -> Ways {
 }
 
 // The ways that drop a word, and those that drop its line, by its position and then its look.
-const droppers = arrays.map(Position.all, position => arrays.map(Look.all, look => {
-  (ways_that(:drop_word, position, look), ways_that(:drop_line, position, look))
-}))
+type Droppers = [[(Ways, Ways); look_count]; position_count]
+
+const position_count = Position.all.size
+const look_count = Look.all.size
+const droppers = dropper_table()
+
+fn dropper_table() -> Droppers {
+  var by_position: Droppers = [[(0, 0); look_count]; position_count]
+  for position in Position.all {
+    for look in Look.all {
+      by_position[Int(position)][Int(look)] =
+        (ways_that(:drop_word, position, look), ways_that(:drop_line, position, look))
+    }
+  }
+
+  by_position
+}
 
 type Reading { draft: Draft, word_start: Place, line_start: Place }
 
