@@ -1,4 +1,5 @@
 import system { FakeDisk }
+import ./decode { Decoder }
 
 with Fs, Disk, FileInfo, FileControl = FakeDisk.new()
 
@@ -22,4 +23,40 @@ fn encode_while(file: io.File, meanwhile: fn()) -> List<u8>? {
   }
 
   text
+}
+
+type Change = nothing | flip(u16) | cut(u16) | grow(u8)
+
+fn change_file(change: Change) {
+  var bytes = Fs.files.get("f") else panic("the file is never removed")
+  match change {
+    :nothing => {}
+    :flip(place) => if not bytes.is_empty() { bytes[Int(place) % bytes.size] ^= 1 }
+    :cut(size) => bytes.truncate(size)
+    :grow(byte) => bytes.push(byte)
+  }
+
+  Fs.files["f"] = bytes
+}
+
+// The file takes two reads, so lines are printed three times, and it may change after each.
+test "whatever happens to a file, a block that's printed in full gives it back" (
+  changes: [Change; 3],
+) {
+  sent = List.filled_by(sections_per_read * full_size + 100, i => u8(i % 251))
+  Fs.files["f"] = sent
+  var turn = 0
+  text = encode_while(io.open("f"), () => {
+    change_file(changes[turn])
+    turn += 1
+  }) else {
+    expect changes.any(change => change != :nothing)
+    return
+  }
+
+  Fs.files["message"] = text
+  var decoder = Decoder.new("out")
+  decoder.read(io.reader("message"))
+  decoder.finish((_, _, outcome) => expect outcome is :saved(_))
+  expect io.read("out/f") == sent
 }
