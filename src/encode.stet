@@ -16,13 +16,18 @@ pub fn encode(file: io.File, name: [u8], add: fn([u8]) fails io.Error) {
     Section { block, number: 0, payload: heading.payload() }.write(edit text)
     add(text)
 
+    var hash = sha256.Sha256.new()
     for at in 0..heading.size by buffer.size {
       edit bytes = buffer[..min(buffer.size, heading.size - at)]
       if file.read_at(at, edit bytes) < bytes.size { fail file.error(:changed) }
+      hash.add(bytes)
       text.clear()
       write_sections(block, at / full_size + 1, bytes, edit text)
       add(text)
     }
+
+    // A file can change and keep its size and time, as it does if it's mapped into memory.
+    if digest_of(hash) != heading.digest { fail file.error(:changed) }
   })
 }
 
