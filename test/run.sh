@@ -51,3 +51,13 @@ mkdir out
 ln -s ../victim out/photo.jpg
 "$PROGRAM" decode block --into out | grep -q '^whole: photo.jpg: saved as '
 test ! -e victim
+
+# Output that can't be written is trouble like any other.
+for command in 'encode photo.jpg' 'decode block --into out'; do
+  code=0
+  "$PROGRAM" $command > /dev/full 2> complaint || code=$?
+  if [ "$code" != 2 ] || ! grep -q '^armor: .*the disk is full$' complaint; then
+    echo "$command, onto a full disk: exit code $code, and $(cat complaint)"
+    exit 1
+  fi
+done
