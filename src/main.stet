@@ -57,17 +57,17 @@ fn recover_files(messages: [cli.FileOrDash], into: cli.File?) -> u8 {
   for message in messages { decoder.read(io.reader_or_stdin(message.path())) }
 
   // The report is printed last, so that a closed pipe can't stop a file from being saved.
-  var lines = List<Text>(), has_damage = false
+  var lines = "", has_damage = false
   decoder.finish((id, heading, outcome) => {
-    lines.push(report.line(id, heading, outcome))
+    lines.add("{report.line(id, heading, outcome)}\n")
     if outcome is :damaged(_) { has_damage = true }
   }) catch e {
-    for line in lines { Console.print(line) }
+    io.with_stdout(add => add(lines))
     fail e
   }
 
   if lines.is_empty() { return io.report(exit_damaged, "armor: no block was found") }
-  for line in lines { Console.print(line) }
+  io.with_stdout(add => add(lines))
   if has_damage { exit_damaged } else { 0 }
 }
 
