@@ -1,4 +1,5 @@
 import random
+import ./mail { Glued, Quote, Width, fold, quote, refill }
 import ./section { BlockId, full_size }
 
 // The sections that were sent or found, as their numbers and payloads.
@@ -93,55 +94,6 @@ test "a line that's cut short is lost, and the next is still found" {
     expect scan(first.first_bytes(size) + text_of(sections[1..])) == sections[1..]
   }
 }
-
-// Cuts each line that's longer than the width, as `fold` does.
-fn fold(text: Str, width: Int) -> Text {
-  text.lines().flat_map(line => line.bytes.chunks(width).map(part => part.utf8_lossy())).join("\n")
-}
-
-// Fills lines with whole words, and takes no notice of quote marks.
-fn refill(text: Str, width: Int) -> Text {
-  var filled = "", column = 0
-  for word in text.words() {
-    is_full = column + 1 + word.size > width
-    filled.add("{if is_full { "\n" } else { " " }}{word}")
-    column = if is_full { word.size } else { column + 1 + word.size }
-  }
-
-  filled
-}
-
-// An N in the prefix stands for the line's number.
-fn quote(text: Str, prefix: Str) -> Text {
-  var quoted = ""
-  for i, line in text.lines() { quoted.add("{prefix.replace("N", "{i}")}{line}\n") }
-  quoted
-}
-
-table Quote | prefix: Str {
-  plain     | "> "
-  tight     | ">"
-  name      | "Ann> "
-  initial   | "  A>"
-  accented  | "Zoë> "
-  full_name | "Ann Lee | "
-  chat      | "[12:N] <ann> "
-  log       | "2027-01-06T09:N:00Z\tann\t"
-  numbered  | "  N\t"
-  comment   | "rem "
-  question  | "? "
-}
-
-// These touch the data, if they're the first to be added.
-table Glued | prefix: Str {
-  letter    | "X"
-  word      | "Ann"
-  query     | "?"
-  digit     | "Q1"
-  counted   | "N:to"
-}
-
-type Width = Int where 1 <= it <= 90
 
 test "lines that were cut and then quoted lose their prefixes" (
   seed: u32,
