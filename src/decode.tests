@@ -1,5 +1,8 @@
+import random
 import sim
 import system { FakeDisk }
+import ./mail { fold, quote }
+import ./report
 
 with Fs, Disk, FileInfo, FileControl = FakeDisk.new()
 
@@ -52,4 +55,34 @@ test "a long conversation takes no memory" {
   var decoder = Decoder.new(".")
   talk = "Ann> \{1,2,3} said Bo, and\nAnn> \{17,k5hv4oLNI6\nAnn> went on\n".repeat(1000)
   expect sim.bytes_allocated(() => decoder.scan(talk)) == 0
+}
+
+// Writes a random file called f, and returns its block, which has sections 0 to 5.
+fn random_block(seed: Int) -> Text {
+  var rng = random.new(seed), text = List<u8>()
+  Fs.files["f"] = List.filled_by(4 * full_size + 1 + rng.below(full_size), _ => u8(rng.below(256)))
+  encode.encode(io.open("f"), "f", lines => text.extend(lines))
+  text.utf8_lossy()
+}
+
+// Decodes the text in chunks of this size, and checks that what's saved is f.
+fn report_on(text: [u8], chunk_size: Int = 4096) -> Text {
+  var decoder = Decoder.new("out"), lines = ""
+  for chunk in text.chunks(chunk_size) { decoder.scan(chunk) }
+  decoder.finish((id, heading, outcome) => {
+    lines.add(report.line(id, heading, outcome))
+    if outcome is :saved(name) { expect io.read("out/{name}") == io.read("f") }
+  })
+
+  lines
+}
+
+test "a prefix that touches the data is dropped, though talk came before it on the block's line" {
+  joined = "Here it is:{random_block(1).replace("\n", "")}"
+  expect report_on(quote(fold(joined, 60), "X")) == "whole: f"
+}
+
+test "a garbled section doesn't take the next ones with it" {
+  joined = random_block(1).replace("\{2,", "\{2,x").replace("\n", "")
+  expect report_on(quote(fold(joined, 60), "X")) == "damaged: f: missing section 2"
 }
