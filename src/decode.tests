@@ -1,7 +1,7 @@
 import random
 import sim
 import system { FakeDisk }
-import ./mail { fold, quote }
+import ./mail { Glued, Quote, Width, fold, quote }
 import ./report
 
 with Fs, Disk, FileInfo, FileControl = FakeDisk.new()
@@ -85,4 +85,36 @@ test "a prefix that touches the data is dropped, though talk came before it on t
 test "a garbled section doesn't take the next ones with it" {
   joined = random_block(1).replace("\{2,", "\{2,x").replace("\n", "")
   expect report_on(quote(fold(joined, 60), "X")) == "damaged: f: missing section 2"
+}
+
+// What stood between the sections before their lines were cut.
+table Joint | text: Str {
+  nothing   | ""
+  space     | " "
+  line      | "\n"
+  talk      | " and then "
+  prefixed  | "\nAnn> "
+  numbered  | "\n  12\t"
+}
+
+type DataSection = Int where 1 <= it <= 5
+
+test "what stands before a section never decides whether its cut line is read" (
+  seed: u32,
+  joint: Joint,
+  snipped: DataSection?,
+  width: Width,
+  inner: Glued,
+  quotes: List<Quote>,
+  chunk_size: u8,
+) {
+  var text = "Here it is:"
+  for number, line in random_block(seed).lines() {
+    text.add("{joint.text}{if snipped == number { "\{{number},snip}" } else { line }}")
+  }
+
+  text = quote(fold(text, width), inner.prefix)
+  for style in quotes.first_items(2) { text = quote(text, style.prefix) }
+  expect report_on(text, Int(chunk_size) + 1)
+    == if snipped is some(number) { "damaged: f: missing section {number}" } else { "whole: f" }
 }
