@@ -7,18 +7,31 @@ import ./blocks { Blocks }
 import ./encode
 import ./file_name { FileName }
 import ./heading { Heading, digest_of }
+import ./salvage { Salvage }
 import ./scanner { Scanner }
 import ./section { BlockId, Section, full_size }
 import ./spool { Spool }
 
 pub type Outcome = saved(FileName) | damaged(Damage)
 
-pub type Decoder { folder: io.Folder, scanner: Scanner, spool: Spool, blocks: Blocks }
+pub type Decoder {
+  folder: io.Folder,
+  scanner: Scanner,
+  salvage: Salvage,
+  spool: Spool,
+  blocks: Blocks,
+}
   claim @scanner.is_in_step()
 
 pub fn Decoder.new(folder: Path) -> Decoder {
   opened = io.Folder.open_or_create(folder)
-  Decoder { folder: opened, scanner: Scanner.new(), spool: Spool.new(folder), blocks: Blocks.new() }
+  Decoder {
+    folder: opened,
+    scanner: Scanner.new(),
+    salvage: Salvage.new(),
+    spool: Spool.new(folder),
+    blocks: Blocks.new(),
+  }
 }
 
 // Reads one message. A block may go on in a later one.
@@ -37,9 +50,17 @@ fn Decoder.scan(edit self, chunk: [u8]) {
 
   var at = 0
   while at < chunk.size {
-    at += @scanner.read(chunk[at..])
-    section = @scanner.section() else continue
-    add_section(section, edit @blocks, edit @spool)
+    text = chunk[at..at + @scanner.read(chunk[at..])]
+    at += text.size
+
+    // If the scanner stopped at a section, the last byte closes that one.
+    found = @scanner.section()
+    unclosed = if found is none { text } else { text[..text.size - 1] }
+    @salvage.read(unclosed, section => add_section(section, edit @blocks, edit @spool))
+    if found is some(section) {
+      @salvage.skip_section()
+      add_section(section, edit @blocks, edit @spool)
+    }
   }
 }
 

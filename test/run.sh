@@ -37,6 +37,7 @@ survives "fold -w 40 | sed 's/^/[12:03] <ann> /' | sed '20i [12:04] <bo> what is
 survives "fold -w 40 | cat -n"
 survives "fold -w 40 | sed 's/^/X/'"
 survives "fold -w 40 | sed 's/\$/=/; s/^/X/' | cat -n"
+survives "tr '\n' ' ' | fold -w 60 | sed 's/^/X/'"
 survives "fold -w 40 | sed 's/\$/=/; s/^/Ann> /'"
 survives "fold -w 30 | sed 's/\$/=/; s/^/Ann> /' | fmt -w 70 | sed 's/^/Bo> /'"
 survives "sed 's/\$/\r/' | sort -r"

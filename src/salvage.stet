@@ -1,0 +1,101 @@
+// Takes a second look at each section that the scanner couldn't read. The scanner has to settle on
+// one prefix as the text goes by. Here all of the section's text is at hand, so many prefixes can
+// be tried, until the CRC is right without one of them.
+
+must not panic
+
+import ./byte_class { Class, class_of }
+import ./prefix { LineSymbols, Spelling }
+import ./section { Draft, Place, Section, closer, opener }
+
+// Only this much of the latest text is kept.
+const max_text = 8 * 1024
+
+// No longer prefix is tried, which limits the work that a section can cause.
+const max_guess = 64
+
+// `recent` is the text since the last closing brace. `sifted` has the bytes of it that a guess
+// needs.
+pub type Salvage { recent: Buffer, sifted: Buffer, draft: Draft }
+
+pub fn Salvage.new() -> Salvage {
+  Salvage { recent: Buffer.new(), sifted: Buffer.new(), draft: Draft.new() }
+}
+
+// Reads text in which the scanner found nothing, and passes any section in it to `found`.
+pub fn Salvage.read<E>(edit self, text: [u8], found: fn(Section) fails E) {
+  var rest = text
+  while rest.find(closer) is some(at) {
+    @recent.add(rest[..at])
+    if @search() and @draft.section() is some(section) { found(section) }
+    @recent.clear()
+    rest = rest[at + 1..]
+  }
+
+  @recent.add(rest)
+}
+
+// Forgets the text so far, which the scanner has read a section from.
+pub fn Salvage.skip_section(edit self) { @recent.clear() }
+
+// Returns whether the recent text ends with a section, which is then in the draft.
+fn Salvage.search(edit self) -> Bool {
+  claim never allocates
+  claim terminates
+
+  (_, some(inside)) = @recent.text().cut_last(opener) else return false
+  @sifted.sift(inside, class => class is :symbol | :line_end)
+  close_without_line_starts(@sifted.text(), edit @draft)
+}
+
+// Whatever the prefix is, the section's second line begins with it. So each start of that line is
+// tried as the prefix of all the later lines.
+fn close_without_line_starts(lines: [u8], edit draft: Draft) -> Bool {
+  (first, some(later)) = lines.cut('\n') else return false
+  var guess = LineSymbols.new(), spelling = Spelling.new()
+  for symbol in later.trim_start().cut('\n').0.first_items(max_guess) {
+    guess.add([symbol])
+    spelling.learn(guess)
+    draft.rewind(Place.start())
+    draft.add(first)
+    for line in later.split('\n') {
+      spelling.begin_line()
+      draft.add(line[(spelling.end_in(line) else 0)..])
+    }
+
+    if draft.close() { return true }
+  }
+
+  false
+}
+
+type Buffer { bytes: [u8; max_text], size: Int = 0 } where 0 <= size <= max_text
+
+fn Buffer.new() -> Buffer { Buffer { bytes: [0; max_text] } }
+
+fn Buffer.text(self) -> [u8] { @bytes[..@size] }
+
+fn Buffer.clear(edit self) { @size = 0 }
+
+// If there's no room, the oldest bytes are dropped.
+fn Buffer.add(edit self, text: [u8]) {
+  added = text.last_items(max_text)
+  kept = min(@size, max_text - added.size)
+  if kept < @size { @bytes.copy_items(@size - kept, 0, kept) }
+  @bytes[kept..kept + added.size].copy_from(added)
+  @size = kept + added.size
+}
+
+// Replaces the contents with the bytes of these classes. Every line end becomes a line feed.
+fn Buffer.sift(edit self, text: [u8], is_wanted: fn(Class) -> Bool) {
+  require text.size <= max_text
+
+  var size = 0
+  for byte in text {
+    class = class_of(byte)
+    @bytes[size] = if class == :line_end { '\n' } else { byte }
+    if is_wanted(class) { size += 1 }
+  }
+
+  @size = size
+}

@@ -1,0 +1,43 @@
+import ./mail { fold, quote }
+import ./section { BlockId }
+
+fn hello_line() -> Text {
+  var line = List<u8>()
+  Section { block: BlockId(7), number: 17, payload: "hello" }.write(edit line)
+  line.utf8_lossy()
+}
+
+// Returns the payloads that are found.
+fn salvaged(text: [u8]) -> List<Text> {
+  var salvage = Salvage.new(), found = List<Text>()
+  for chunk in text.chunks(1000) {
+    salvage.read(chunk, section => found.push(section.payload.utf8_lossy()))
+  }
+
+  found
+}
+
+test "the longest prefix is tried, and the longest text is kept" {
+  pieces = fold(hello_line(), 12)
+  expect salvaged(quote(pieces, "x".repeat(max_guess))) == ["hello"]
+  expect salvaged(quote(pieces, "x".repeat(max_guess + 1))) == []
+
+  text = quote(pieces, "X").trim_prefix("X").trim_end().trim_suffix("}")
+  expect salvaged("{"talk ".repeat(5000)}{text.pad_end(max_text)}}") == ["hello"]
+  expect salvaged("{text.pad_end(max_text + 1)}}") == []
+}
+
+test "a line may end with either character, or both" {
+  text = quote(fold(hello_line(), 5), "X").replace("\n", each("\r", "\r\n", "\n\n"))
+  expect salvaged(text) == ["hello"]
+}
+
+test "a buffer has the latest bytes" (sizes: List<u16>) {
+  var buffer = Buffer.new(), all = List<u8>()
+  for size in sizes.first_items(6) {
+    text = List.filled_by(Int(size) % (2 * max_text), i => u8((all.size + i) % 251))
+    buffer.add(text)
+    all.extend(text)
+    expect buffer.text() == all.last_items(max_text)
+  }
+}
