@@ -1,7 +1,7 @@
 import random
 import sim
 import system { FakeDisk }
-import ./mail { Glued, Quote, Width, fold, quote }
+import ./mail { Glued, Quote, Width, fold, quote, refill }
 import ./report
 
 with Fs, Disk, FileInfo, FileControl = FakeDisk.new()
@@ -117,4 +117,12 @@ test "what stands before a section never decides whether its cut line is read" (
   for style in quotes.first_items(2) { text = quote(text, style.prefix) }
   expect report_on(text, Int(chunk_size) + 1)
     == if snipped is some(number) { "damaged: f: missing section {number}" } else { "whole: f" }
+}
+
+test "a prefix is dropped though a later wrap moved it, joined it to the data or cut it in two" {
+  pieces = fold(random_block(1), 40)
+  expect report_on(refill(quote(pieces, "Ann Lee> "), 200)) == "whole: f"
+  expect report_on(quote(refill(quote(pieces, "12:03 ann: "), 75), "> ")) == "whole: f"
+  expect report_on(quote(pieces, "Ann> ").replace("\n", "")) == "whole: f"
+  expect report_on(fold(quote(pieces, "Ann> "), 2)) == "whole: f"
 }
