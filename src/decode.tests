@@ -126,3 +126,41 @@ test "a prefix is dropped though a later wrap moved it, joined it to the data or
   expect report_on(quote(pieces, "Ann> ").replace("\n", "")) == "whole: f"
   expect report_on(fold(quote(pieces, "Ann> "), 2)) == "whole: f"
 }
+
+// Each has both a symbol and a mark. An N stands for two digits that change from line to line.
+table Signed | prefix: Str {
+  name       | "Ann> "
+  initial    | "A>"
+  full_name  | "Zoë Lee | "
+  entity     | "&gt; "
+  chat       | "[12:N] <ann> "
+  log        | "2027-01-06T09:N:00Z\tann\t"
+  numbered   | "N: "
+}
+
+type Rewrap = fold(Width) | refill(Width) | join | join_with_spaces | windows
+
+test "no change of line breaks matters, before a prefix is added or after" (
+  seed: u32,
+  width: Width,
+  style: Signed,
+  rewraps: List<Rewrap>,
+  chunk_size: u8,
+) {
+  var text = ""
+  for i, line in "Here it is:\n{fold(random_block(seed), width)}".lines() {
+    text.add("{style.prefix.replace("N", (i % 60).zero_pad(2))}{line}\n")
+  }
+
+  for rewrap in rewraps.first_items(4) {
+    text = match rewrap {
+      :fold(columns) => fold(text, columns)
+      :refill(columns) => refill(text, columns)
+      :join => text.lines().join("")
+      :join_with_spaces => text.lines().join(" ")
+      :windows => text.lines().join("\r\n")
+    }
+  }
+
+  expect report_on(text, Int(chunk_size) + 1) == "whole: f"
+}
