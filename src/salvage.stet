@@ -4,22 +4,29 @@
 
 must not panic
 
+import ./alphabet { symbol_set }
 import ./byte_class { Class, class_of }
 import ./prefix { LineSymbols, Spelling }
 import ./section { Draft, Place, Section, closer, opener }
 
 // Only this much of the latest text is kept.
-const max_text = 8 * 1024
+const max_text = 16 * 1024
 
 // No longer prefix is tried, which limits the work that a section can cause.
 const max_guess = 64
 
+// A prefix is looked for in this many bytes before a section, counting blanks and line breaks.
+const max_lead = 512
+
 // `recent` is the text since the last closing brace. `sifted` has the bytes of it that a guess
 // needs.
-pub type Salvage { recent: Buffer, sifted: Buffer, draft: Draft }
+pub type Salvage { recent: Buffer, sifted: Buffer, echoes: Echoes, draft: Draft }
+
+// For each byte of a section, how much of the text before the section is repeated up to there.
+type Echoes = [u8; max_text]
 
 pub fn Salvage.new() -> Salvage {
-  Salvage { recent: Buffer.new(), sifted: Buffer.new(), draft: Draft.new() }
+  Salvage { recent: Buffer.new(), sifted: Buffer.new(), echoes: [0; max_text], draft: Draft.new() }
 }
 
 // Reads text in which the scanner found nothing, and passes any section in it to `found`.
@@ -43,9 +50,17 @@ fn Salvage.search(edit self) -> Bool {
   claim never allocates
   claim terminates
 
-  (_, some(inside)) = @recent.text().cut_last(opener) else return false
-  @sifted.sift(inside, class => class is :symbol | :line_end)
-  close_without_line_starts(@sifted.text(), edit @draft)
+  recent = @recent.text()
+  opener_at = recent.find_last(opener) else return false
+  @sifted.sift(recent[opener_at + 1..], class => class is :symbol | :line_end)
+  if close_without_line_starts(@sifted.text(), edit @draft) { return true }
+
+  // A prefix's marks tell it from data, but more may have been added since it was wrapped.
+  with_prefix = recent[max(opener_at - max_lead, 0)..]
+  @sifted.sift(with_prefix, class => class is :symbol | :mark | :open)
+  if close_without_echoes(@sifted.text(), edit @echoes, edit @draft) { return true }
+  @sifted.sift(with_prefix, class => class is :symbol | :open)
+  close_without_echoes(@sifted.text(), edit @echoes, edit @draft)
 }
 
 // Whatever the prefix is, the section's second line begins with it. So each start of that line is
@@ -67,6 +82,50 @@ fn close_without_line_starts(lines: [u8], edit draft: Draft) -> Bool {
   }
 
   false
+}
+
+// A later wrap may have left the prefix anywhere in a line, but it still stands right before the
+// section too. So each ending of the text there is tried, and dropped wherever it comes again.
+fn close_without_echoes(text: [u8], edit echoes: Echoes, edit draft: Draft) -> Bool {
+  require text.size <= max_text
+
+  (lead, some(inside)) = text.cut_last(opener) else return false
+  for at in 0..inside.size { echoes[at] = shared_ending(lead, inside[..at + 1]) }
+  for size in 1..=Int(echoes[..inside.size].max() else 0) {
+    draft.rewind(Place.start())
+    var done = 0
+    for end in size..=inside.size {
+      if echoes[end - 1] < size or end - size < done { continue }
+      add_symbols(inside[done..end - size], edit draft)
+      done = end
+    }
+
+    add_symbols(inside[done..], edit draft)
+    if draft.close() { return true }
+  }
+
+  false
+}
+
+// Counts the bytes that both texts end with, up to the longest guess. Any digit matches any other,
+// since times and line numbers vary from line to line.
+fn shared_ending(a: [u8], b: [u8]) -> u8 {
+  most = min(min(a.size, b.size), max_guess)
+  for size in 0..most {
+    (x, y) = (a[a.size - 1 - size], b[b.size - 1 - size])
+    if x != y and not (x.is_digit() and y.is_digit()) { return u8(size) }
+  }
+
+  u8(most)
+}
+
+fn add_symbols(text: [u8], edit draft: Draft) {
+  var at = 0
+  while at < text.size {
+    end = text.skip(at, symbol_set)
+    if end > at { draft.add(text[at..end]) }
+    at = end + 1
+  }
 }
 
 type Buffer { bytes: [u8; max_text], size: Int = 0 } where 0 <= size <= max_text

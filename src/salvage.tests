@@ -19,8 +19,10 @@ fn salvaged(text: [u8]) -> List<Text> {
 
 test "the longest prefix is tried, and the longest text is kept" {
   pieces = fold(hello_line(), 12)
-  expect salvaged(quote(pieces, "x".repeat(max_guess))) == ["hello"]
-  expect salvaged(quote(pieces, "x".repeat(max_guess + 1))) == []
+  longest = quote(pieces, "{"x".repeat(max_guess - 1)}y")
+  expect salvaged(longest.replace("\{", "talk \{")) == ["hello"]
+  expect salvaged(longest.replace("\n", "")) == ["hello"]
+  expect salvaged(quote(pieces, "{"x".repeat(max_guess)}y")) == []
 
   text = quote(pieces, "X").trim_prefix("X").trim_end().trim_suffix("}")
   expect salvaged("{"talk ".repeat(5000)}{text.pad_end(max_text)}}") == ["hello"]

@@ -28,3 +28,10 @@ for filler in '{' '}' '>' 'a' '0'; do
     "$PROGRAM" decode --into out > report
   cmp small out/small
 done
+
+# Nor do 4 MB of lost sections that each suggest as many prefixes as they can.
+a60=$(head -c 60 /dev/zero | tr '\0' a)
+rm -rf out
+{ yes "${a60}b{1,${a60}b$a60$a60$a60$a60$a60}" | head -n 10000; "$PROGRAM" encode small; } |
+  "$PROGRAM" decode --into out > report
+cmp small out/small

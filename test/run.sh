@@ -40,6 +40,8 @@ survives "fold -w 40 | sed 's/\$/=/; s/^/X/' | cat -n"
 survives "tr '\n' ' ' | fold -w 60 | sed 's/^/X/'"
 survives "fold -w 40 | sed 's/\$/=/; s/^/Ann> /'"
 survives "fold -w 30 | sed 's/\$/=/; s/^/Ann> /' | fmt -w 70 | sed 's/^/Bo> /'"
+survives "fold -w 40 | sed 's/^/Ann Lee> /' | fmt | sed 's/^/> /'"
+survives "fold -w 40 | sed 's/^/Ann> /' | tr -d '\n' | fold -w 70"
 survives "sed 's/\$/\r/' | sort -r"
 survives "sed 'a Nice one'"
 is_damaged "sed '/^{3,/d; /^{7,/,/^{9,/d'" 'missing sections 3, 7-9'
