@@ -53,10 +53,14 @@ fn Decoder.scan(edit self, chunk: [u8]) {
     text = chunk[at..at + @scanner.read(chunk[at..])]
     at += text.size
 
-    // If the scanner stopped at a section, the last byte closes that one.
+    // The scanner stops at a section's closing brace. Any other brace may end one that it lost.
     found = @scanner.section()
-    unclosed = if found is none { text } else { text[..text.size - 1] }
-    @salvage.read(unclosed, section => add_section(section, edit @blocks, edit @spool))
+    var rest = if found is none { text } else { text[..text.size - 1] }
+    while not rest.is_empty() {
+      rest = rest[@salvage.read(rest)..]
+      if @salvage.section() is some(section) { add_section(section, edit @blocks, edit @spool) }
+    }
+
     if found is some(section) {
       @salvage.skip_section()
       add_section(section, edit @blocks, edit @spool)

@@ -20,7 +20,13 @@ const max_lead = 512
 
 // `recent` is the text since the last closing brace. `sifted` has the bytes of it that a guess
 // needs.
-pub type Salvage { recent: Buffer, sifted: Buffer, echoes: Echoes, draft: Draft }
+pub type Salvage {
+  recent: Buffer,
+  sifted: Buffer,
+  echoes: Echoes,
+  draft: Draft,
+  has_section: Bool = false,
+}
 
 // For each byte of a section, how much of the text before the section is repeated up to there.
 type Echoes = [u8; max_text]
@@ -29,17 +35,27 @@ pub fn Salvage.new() -> Salvage {
   Salvage { recent: Buffer.new(), sifted: Buffer.new(), echoes: [0; max_text], draft: Draft.new() }
 }
 
-// Reads text in which the scanner found nothing, and passes any section in it to `found`.
-pub fn Salvage.read<E>(edit self, text: [u8], found: fn(Section) fails E) {
-  var rest = text
-  while rest.find(closer) is some(at) {
-    @recent.add(rest[..at])
-    if @search() and @draft.section() is some(section) { found(section) }
-    @recent.clear()
-    rest = rest[at + 1..]
-  }
+// Takes text in which the scanner found nothing. Reads as far as its first closing brace, or else
+// all of it, and returns the number of bytes that it read.
+pub fn Salvage.read(edit self, text: [u8]) -> Size {
+  claim result <= text.size and (result > 0 or text.is_empty())
+  claim never allocates
+  claim terminates
 
-  @recent.add(rest)
+  at = text.find_or_end(closer)
+  @recent.add(text[..at])
+  @has_section = at < text.size and @search()
+  if at == text.size { return at }
+  @recent.clear()
+  at + 1
+}
+
+// Returns the section that the last `read` stopped at, if it stopped at one.
+pub fn Salvage.section(self) -> Section? {
+  // Nothing is handed over unless its bytes were unpacked along with the right CRC for them.
+  claim if result is some(section) { @draft.holds(section) }
+
+  if @has_section { @draft.section() } else { none }
 }
 
 // Forgets the text so far, which the scanner has read a section from.
@@ -47,9 +63,6 @@ pub fn Salvage.skip_section(edit self) { @recent.clear() }
 
 // Returns whether the recent text ends with a section, which is then in the draft.
 fn Salvage.search(edit self) -> Bool {
-  claim never allocates
-  claim terminates
-
   recent = @recent.text()
   opener_at = recent.find_last(opener) else return false
   @sifted.sift(recent[opener_at + 1..], class => class is :symbol | :line_end)

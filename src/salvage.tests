@@ -11,7 +11,11 @@ fn hello_line() -> Text {
 fn salvaged(text: [u8]) -> List<Text> {
   var salvage = Salvage.new(), found = List<Text>()
   for chunk in text.chunks(1000) {
-    salvage.read(chunk, section => found.push(section.payload.utf8_lossy()))
+    var at = 0
+    while at < chunk.size {
+      at += salvage.read(chunk[at..])
+      if salvage.section() is some(section) { found.push(section.payload.utf8_lossy()) }
+    }
   }
 
   found
