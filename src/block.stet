@@ -9,8 +9,8 @@ import ./section { Number, full_size }
 pub data Span { first: Number, last: Number } where first <= last
 
 pub type Block {
-  heading: Heading? = none,
-  has_rival_heading: Bool = false,
+  pub readonly heading: Heading? = none,
+  pub readonly has_rival_heading: Bool = false,
   pub readonly lengths: Lengths,
   pub readonly layout: Layout,
 }
@@ -31,8 +31,6 @@ pub type Damage =
   | wrong_digest
 
 pub fn Block.new() -> Block { Block { lengths: Lengths.new(), layout: Layout.new() } }
-
-pub fn Block.heading(self) -> read Heading? { @heading }
 
 pub fn Block.add_heading(edit self, take heading: Heading) {
   claim @heading == (old @heading else old heading)

@@ -17,11 +17,27 @@ spec fn Blocks.arrivals(self, id: BlockId) -> [Arrival] {
   if @by_id.get(id) is some(block) { block.lengths.arrivals } else { [] }
 }
 
+spec fn Blocks.heading_of(self, id: BlockId) -> Heading? {
+  if @by_id.get(id) is some(block) { block.heading } else { none }
+}
+
+spec fn Blocks.has_rival(self, id: BlockId) -> Bool {
+  @by_id.get(id) is some(block) and block.has_rival_heading
+}
+
 pub fn Blocks.new() -> Blocks { Blocks { by_id: Map() } }
 
 // A section 0 that can't be read as a heading only shows that there's such a block.
 pub fn Blocks.add_heading(edit self, id: BlockId, take heading: Heading?) {
   claim every any_id: BlockId { @arrivals(any_id) == (old self).arrivals(any_id) }
+
+  // It's noted in its own block, where it's the first heading or is compared with the first.
+  claim @by_id.has(id) and @heading_of(id) == ((old self).heading_of(id) else old heading)
+  claim @has_rival(id)
+    == ((old self).has_rival(id) or (old heading is not none and @heading_of(id) != old heading))
+  claim every other: BlockId {
+    other == id or identical(@by_id.get(other), (old @by_id).get(other))
+  }
 
   edit block = @by_id.get_or_insert_by(id, () => Block.new())
   if take heading is some(parsed) { block.add_heading(parsed) }

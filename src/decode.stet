@@ -81,7 +81,7 @@ fn add_section(section: Section, edit blocks: Blocks, edit spool: Spool) {
 pub fn Decoder.finish(edit self, report: fn(BlockId, read Heading?, Outcome)) {
   _lock = @folder.lock()  // Without it, a run that wants the same name as another would fail.
   for id, block in @blocks.by_id {
-    report(id, block.heading(), recover(id, block, edit @spool, @folder))
+    report(id, block.heading, recover(id, block, edit @spool, @folder))
   }
 }
 
@@ -95,13 +95,20 @@ fn recover(id: BlockId, block: Block, edit spool: Spool, folder: io.Folder) -> O
     Block.damage(block) returned none and has_digest(block, _, _) returned true
   }
 
+  claim never uses file_changes.save_many except [save_new]
+
+  // The name that's reported is one that it saved, or one that it found the same file under.
+  claim if succeeds and result is :saved(name) {
+    save_new(block, _, _, name) returned true or holds_same_file(_, name, _) returned true
+  }
+
   // What the first check found is what's reported.
   claim if succeeds and block.damage() is some(found) {
     result is :damaged(damage) and damage == found
   }
 
   if block.damage() is some(damage) { return :damaged(damage) }
-  heading = block.heading() else panic("a block with no heading is damaged")
+  heading = block.heading else panic("a block with no heading is damaged")
   if not has_digest(block, heading, edit spool) { return :damaged(:wrong_digest) }
 
   // A file that's there already is never replaced. If it's this very file, the work is done.

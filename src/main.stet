@@ -5,7 +5,6 @@ import system
 import ./decode { Decoder }
 import ./encode
 import ./report
-import ./spool
 
 // A file is only ever saved by the function that checks its block first.
 claim never uses file_changes.save_many except [decode.recover]
@@ -19,8 +18,8 @@ claim never uses files except [
   file_changes.save_many,
   file_changes.SaveBatch.stage,
   file_changes.SaveBatch.commit,
-  spool.Spool.new,
-  spool.Spool.flush,
+  file_changes.create_unnamed,
+  io.File.write_at,
 ]
 
 claim before file_changes.SaveBatch.stage(_, _, _, options, _) { options.overwrite == :nothing }
