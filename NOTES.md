@@ -3,21 +3,33 @@
 ## Open questions
 - **How far do "quote marks" go?** Blanks, bytes outside ASCII and all punctuation but `{`, `,` and
   `?` may be added anywhere, and any prefix at all may stand before a line that's still in one
-  piece. Inside a line that was cut, a prefix with letters or digits is dropped if it starts a line
-  and matches the learned one, even if it touches the data or marks were added too. So is a name
-  with a mark right after it, as in `Ann>`, and a reply. The letters of a prefix look just like
-  data, so these may lose the sections that they're inside, which are then reported as missing:
-  - a later wrap cuts a prefix or a name in two, or joins it to the data with no space
-  - a later wrap moves a prefix such as `12:03 ann:`, which has a word with no mark after it, into
-    the middle of a line
-  - a reply, or a name that isn't part of the learned prefix, in a section whose data also has a
-    mark right after it. That's fine if the names end in `>`, and the data's marks don't begin so
-  - a prefix that touches the data, or has marks put before or inside it, unless it's the only text
-    between the pieces, has the same letters each time, and ends in the same number of digits
-  - a prefix of over 256 letters and digits, or of over 256 bytes if it ends in a number that grows
-  - a `{` comes between the pieces of the line
+  piece. Inside a line that was cut, a prefix with letters or digits is dropped if it starts the
+  lines, even if it touches the data or marks were added too. If it has a mark, as `Ann Lee>` and
+  `12:03 ann:` do, the line breaks may be changed again in any way. A name such as `Ann>` and a
+  reply are dropped too. But letters look just like data, so the cases below may lose the sections
+  that they're inside, which are then reported as missing. They can be every section of a block.
+  Ruling them out would take a new format, with an alphabet that has no letters and longer lines.
+  - a `{` comes between the pieces of the line, as it does with the prefix `{ann}`
+  - a later wrap moves a prefix with letters or digits, joins it to the data or cuts it in two, and
+    - the prefix has no mark, as with `X` or `cat -n`, or its letters or number of digits vary, or
+    - another such prefix is added after the wrap, or
+    - it isn't right before the section's `{`, since lines were joined before it was added
+  - a prefix such as `Ann}`, whose letters touch a `}`, on lines that were also joined or quoted
+  - a reply between the pieces, if the prefix touches the data or has marks put inside it
+  - a reply, or a name that isn't part of the prefix, in a section whose data also has a mark right
+    after it. That's fine if the names end in `>`, and the data's marks don't begin so
   - a reply between the pieces has the block's own prefix, and either it's one bare word, or a
     piece has a blank or a mark inside it
+  - words are added at the ends of the pieces
+  - a prefix of over 64 bytes, not counting blanks, or over 16 KiB between a section's braces. If
+    no more than the prefix was added to the cut lines, it may have 256 letters and digits
+- **Should a block that's lost entirely be noticed?** If none of its lines can be read, as may
+  happen in those cases, it isn't reported, and `decode` exits with 0 if the other blocks are whole.
+  A warning for text that only looks like a section would also be set off by talk, such as code.
+- **Is a 32-bit id enough?** Two different files with the same id are reported as one damaged
+  block, and neither is saved until they're decoded apart. The first heading gives its name, and
+  says which sections are missing. That's a 1% chance with 9,000 files in one run, and anyone who
+  can add a line to the text can damage a block on purpose. A longer id would change the format.
 - **Does rule 6 allow a few bytes for each doubling?** I took it to. If two blocks are each in order
   but their lines are mixed, each takes about 50 bytes more whenever its size doubles, which is at
   most a few KB for a block of any size.
@@ -37,21 +49,21 @@
 4. The conversation around a block never ends up in a file.
 5. A message can't write outside the folder that I chose, or replace a file of mine.
 6. A large file or a long conversation takes no more memory than a small one. Only the number of
-   blocks, and of sections that come out of order, adds to it.
+   blocks, and of sections that come out of order or after a gap, adds to it.
 
 ## Other rules
 - `encode` needs a regular file, and not a pipe, since it reads it twice. It fails if the file
-  changes meanwhile. The same name and contents always give the same lines.
+  changes meanwhile, and what it has printed by then is of no use. The same name and contents always
+  give the same lines.
 - Lines have at most 72 columns up to section 99,999 (4 MB), and one more for each tenfold. The
   heading's line is longer if the name has over 19 bytes. A name is cut to 255 bytes.
-- A section that fails its CRC counts as missing. A block of which no line survives isn't noticed.
+- A section that fails its CRC counts as missing.
 - A block without section 0 is reported by its id, since its name and size aren't known.
 - A block that's quoted several times gives one file, and its copies fill each other's gaps. If they
   disagree about a section despite its CRC, the first is used, and the digest decides whether it's
   whole. If they disagree about its length, the block is damaged.
-- Two different files with the same 32-bit id are reported as one damaged block. The first heading
-  gives its name, and says which sections are missing.
-- In a saved name, `_` replaces `/`, `\`, `:`, control characters, and a first `.` or `-`.
+- In a saved name, `_` replaces `/`, `\`, `:`, control characters, and a first `.` or `-`. Bytes
+  that aren't UTF-8 become U+FFFD.
 - If the name is taken by other contents, the block's id goes in front, as in `1a2b3c4d-photo.jpg`,
   and then a count too. If it's taken by the same contents, the block is whole and nothing is saved.
 - `decode` makes its folder if that's missing, and needs room there for all the sections that it
