@@ -14,7 +14,7 @@
     - the prefix has no mark, as with `X` or `cat -n`, or its letters or number of digits vary, or
     - another such prefix is added after the wrap, or
     - it isn't right before the section's `{`, since lines were joined before it was added
-  - a prefix such as `Ann}`, whose letters touch a `}`, on lines that were also joined or quoted
+  - a prefix such as `Ann}`, whose letters touch a `}`, if the lines had any other edit too
   - a reply between the pieces, if the prefix touches the data or has marks put inside it
   - a reply, or a name that isn't part of the prefix, in a section whose data also has a mark right
     after it. That's fine if the names end in `>`, and the data's marks don't begin so
