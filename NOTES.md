@@ -1,14 +1,59 @@
 # Notes
 
 ## Open questions
-- **How far do "quote marks" go?** Blanks, bytes outside ASCII and all punctuation but `{`, `,` and
-  `?` may be added anywhere, and any prefix at all may stand before a line that's still in one
-  piece. Inside a line that was cut, a prefix with letters or digits is dropped if it starts the
-  lines, even if it touches the data or marks were added too. If it has a mark, as `Ann Lee>` and
-  `12:03 ann:` do, the line breaks may be changed again in any way. A name such as `Ann>` and a
-  reply are dropped too. But letters look just like data, so the cases below may lose the sections
-  that they're inside, which are then reported as missing. They can be every section of a block.
-  Ruling them out would take a new format, with an alphabet that has no letters and longer lines.
+None.
+
+## Rules that must always hold
+1. I get back exactly the bytes that were sent.
+2. Added quote marks and changed line breaks never change the recovered bytes.
+3. A block with a missing section or a wrong length is reported as damaged, and never passed off as
+   whole. The report lists exactly the sections that are missing. A rebuilt section isn't missing.
+4. The conversation around a block never ends up in a file.
+5. A message can't write outside the folder that I chose, or replace a file of mine.
+6. A large file or a long conversation takes no more memory than a small one, with spare lines too.
+   Only the number of blocks, and of sections that come out of order or after a gap, adds to it. If
+   two blocks are each in order but their lines are mixed, each takes about 50 bytes more whenever
+   its size doubles.
+7. If its heading arrives, and each group loses at most N of its sections and spare lines together,
+   I get back exactly my file.
+8. Spare lines, even false ones, never give me a wrong file, or spoil a block that's whole without
+   them.
+
+## Spare lines
+- Sections 1-200 are a group, 201-400 the next, and so on. `--spare N` takes N from 1 to 50, and
+  prints N spare lines and then section 0 again after each group. An empty file has no group.
+- A group's spare lines are numbered up from its first section's number, as `{s201,…}`. Each has 40
+  bytes, and its CRC takes its number as negative. Spare line j is the sum of each section k divided
+  by k XOR (200 + j), in GF(256) with the polynomial 0x11D, counting both from 0 and padding a short
+  section with zeros. So sendings with different N work together.
+- They survive the same edits as sections, in any message.
+- A group with at least as many different spare lines as missing sections is rebuilt, from its
+  lowest-numbered spare lines and the first copy of each. Otherwise none of its sections are. No
+  others are tried if one of those is false.
+- A block that's then whole counts as whole, and its line ends with `: rebuilt sections 1, 3-4`. One
+  that still has gaps lists only the sections that neither arrived nor can be rebuilt.
+- If every gap is rebuilt but a length or the digest is wrong, the block is reported as if it had no
+  spare lines. Nothing is rebuilt without a heading, or with two that disagree.
+- A spare line is never used if it hasn't 40 bytes, or if no N gives its number for this file, and
+  then it doesn't count as a first copy. Used or not, it shows that there's such a block, and a
+  block with only spare lines is `missing section 0, and any after 0`. `{s0,…}` is just talk.
+
+## Resending
+- `--only LIST` prints just those sections, in rising order and once each. LIST has numbers and
+  ranges between commas, which may overlap and come in any order. `7-` means 7 and any after it,
+  even if that's none.
+- Spaces and tabs may stand around a number or a range, but not inside one, so `3 - 4` is refused.
+- `encode` prints nothing and exits with 2 for a bad N, both options together, an empty or malformed
+  list, a backward range, or any other number past the last section.
+
+## Limits
+- Blanks, bytes outside ASCII and all punctuation but `{`, `,` and `?` may be added anywhere, and
+  any prefix at all may stand before a line that's still in one piece. Inside a line that was cut, a
+  prefix with letters or digits is dropped if it starts the lines, even if it touches the data or
+  marks were added too. If it has a mark, as `Ann Lee>` and `12:03 ann:` do, the line breaks may be
+  changed again in any way. A name such as `Ann>` and a reply are dropped too. But letters look just
+  like data, so the cases below may lose the sections that they're inside, which then count as
+  missing. They can be every section of a block.
   - a `{` comes between the pieces of the line, as it does with the prefix `{ann}`
   - a later wrap moves a prefix with letters or digits, joins it to the data or cuts it in two, and
     - the prefix has no mark, as with `X` or `cat -n`, or its letters or number of digits vary, or
@@ -23,41 +68,22 @@
   - words are added at the ends of the pieces
   - a prefix of over 64 bytes, not counting blanks, or over 16 KiB between a section's braces. If
     no more than the prefix was added to the cut lines, it may have 256 letters and digits
-- **Should a block that's lost entirely be noticed?** If none of its lines can be read, as may
-  happen in those cases, it isn't reported, and `decode` exits with 0 if the other blocks are whole.
-  A warning for text that only looks like a section would also be set off by talk, such as code.
-- **Is a 32-bit id enough?** Two different files with the same id are reported as one damaged
-  block, and neither is saved until they're decoded apart. The first heading gives its name, and
-  says which sections are missing. That's a 1% chance with 9,000 files in one run, and anyone who
-  can add a line to the text can damage a block on purpose. A longer id would change the format.
-- **Does rule 6 allow a few bytes for each doubling?** I took it to. If two blocks are each in order
-  but their lines are mixed, each takes about 50 bytes more whenever its size doubles, which is at
-  most a few KB for a block of any size.
-- **Should a damaged block leave a partial file?** The spec says that it's never passed off as
-  whole. A file with holes could be taken for the real one, so none is written.
-- **Where does the list of missing sections go?** It's printed on standard output, with a line for
-  each block.
-- **Is the size worth it?** Each line is a section that names its block and has its own checksum, so
-  that talk between any two lines does no harm. That makes the text 1.8 times as large as the file,
-  where base64 is 1.35 times.
-
-## Rules that must always hold
-1. I get back exactly the bytes that were sent.
-2. Added quote marks and changed line breaks never change the recovered bytes.
-3. A block with a missing section or a wrong length is reported as damaged, and never passed off as
-   whole. The report lists exactly the sections that are missing.
-4. The conversation around a block never ends up in a file.
-5. A message can't write outside the folder that I chose, or replace a file of mine.
-6. A large file or a long conversation takes no more memory than a small one. Only the number of
-   blocks, and of sections that come out of order or after a gap, adds to it.
+- A block with no readable line isn't reported, and `decode` exits with 0 if the others are whole.
+- A block's id has 32 bits. Two different files with the same id are reported as one damaged block,
+  and neither is saved until they're decoded apart. The first heading gives its name, and says which
+  sections are missing. That's a 1% chance with 9,000 files in one run, and anyone who can add a
+  line to the text can damage a block on purpose.
 
 ## Other rules
 - `encode` needs a regular file, and not a pipe, since it reads it twice. It fails if the file
   changes meanwhile, and what it has printed by then is of no use. The same name and contents always
   give the same lines.
 - Lines have at most 72 columns up to section 99,999 (4 MB), and one more for each tenfold. The
-  heading's line is longer if the name has over 19 bytes. A name is cut to 255 bytes.
+  heading's line is longer if the name has over 19 bytes, and a spare line has one more for its `s`.
+  A name is cut to 255 bytes. The text is 1.8 times as large as the file, without spare lines.
 - A section that fails its CRC counts as missing.
+- The report goes to standard output, with a line for each block. A damaged block leaves no file,
+  not even a partial one.
 - A block without section 0 is reported by its id, since its name and size aren't known.
 - A block that's quoted several times gives one file, and its copies fill each other's gaps. If they
   disagree about a section despite its CRC, the first is used, and the digest decides whether it's
@@ -68,5 +94,6 @@
   and then a count too. If it's taken by the same contents, the block is whole and nothing is saved.
 - `decode` makes its folder if that's missing, and needs room there for all the sections that it
   finds, as well as for the files. If lines are mixed or out of order, the sections may take twice
-  their size. It saves nothing until its input ends, and two runs take turns.
+  their size. It also needs room for every copy of a spare line, and 2 KB for each group with a gap.
+  It saves nothing until its input ends, and two runs take turns.
 - If a file can't be saved, `decode` reports the blocks before it, and stops.
