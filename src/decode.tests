@@ -61,7 +61,7 @@ test "a long conversation takes no memory" {
 fn random_block(seed: Int) -> Text {
   var rng = random.new(seed), text = List<u8>()
   Fs.files["f"] = List.filled_by(4 * full_size + 1 + rng.below(full_size), _ => u8(rng.below(256)))
-  encode.encode(io.open("f"), "f", lines => text.extend(lines))
+  encode.encode(io.open("f"), "f", :plain, lines => text.extend(lines))
   text.utf8_lossy()
 }
 

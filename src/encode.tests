@@ -15,7 +15,7 @@ test "a file whose bytes change, but not its size or its time, isn't passed off 
 // Calls `meanwhile` each time that some lines are printed. Returns none if the file has changed.
 fn encode_while(file: io.File, meanwhile: fn()) -> List<u8>? {
   var text = List<u8>()
-  encode(file, "f", lines => {
+  encode(file, "f", :plain, lines => {
     text.extend(lines)
     meanwhile()
   }) catch io.Error { reason: :changed, .. } {

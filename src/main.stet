@@ -3,8 +3,9 @@ import file_changes
 import io
 import system
 import ./decode { Decoder }
-import ./encode
+import ./encode { Sending }
 import ./report
+import ./selection
 
 // A file is only ever saved by the function that checks its block first.
 claim never uses file_changes.save_many except [decode.recover]
@@ -28,25 +29,34 @@ claim before file_changes.SaveBatch.stage(_, _, _, options, _) { options.overwri
 data Options { command: Command }
 
 type Command =
-  | encode(file: cli.File)  // print a file as a block of lines
+  | encode(file: cli.File, Encode)  // print a file as a block of lines
   // recover the files in messages, or in standard input
   | decode(messages: List<cli.FileOrDash>, Decode)
+
+data Encode {
+  only: Text?,  // print just these sections, such as "0, 3-4, 7-"
+}
 
 data Decode {
   into: cli.File?,  // where to save them, if not in the current folder
 }
 
 Options is cli.Cli { command as "COMMAND" }
+Encode is cli.Cli { only as "--only LIST" }
 Decode is cli.Cli { into as "--into FOLDER" }
 
 const exit_damaged: u8 = 1
 const exit_trouble: u8 = 2
 
-fn print_block(file: cli.File) -> u8 {
+fn Encode.sending(self) -> Sending {
+  if @only is some(list) { :only(selection.parse(list)) } else { :plain }
+}
+
+fn print_block(file: cli.File, sending: Sending) -> u8 {
   path = system.raw_name_bytes(file.setting().path_text())
   (before, after) = path.cut_last('/')
   opened = io.open(file.path())
-  io.with_stdout(add => encode.encode(opened, after else before, add))
+  io.with_stdout(add => encode.encode(opened, after else before, sending, add))
   0
 }
 
@@ -72,7 +82,7 @@ fn recover_files(messages: [cli.FileOrDash], into: cli.File?) -> u8 {
 
 fn run(command: Command) -> u8 {
   match command {
-    :encode(file) => print_block(file)
+    :encode(file, options) => print_block(file, options.sending())
     :decode(messages, options) => recover_files(messages, options.into)
   }
 }
