@@ -27,7 +27,8 @@ spec fn Blocks.has_rival(self, id: BlockId) -> Bool {
 
 pub fn Blocks.new() -> Blocks { Blocks { by_id: Map() } }
 
-// A section 0 that can't be read as a heading only shows that there's such a block.
+// With none, it only notes that there's such a block. That's all that a spare line shows here, or a
+// section 0 that can't be read as a heading.
 pub fn Blocks.add_heading(edit self, id: BlockId, take heading: Heading?) {
   claim every any_id: BlockId { @arrivals(any_id) == (old self).arrivals(any_id) }
 

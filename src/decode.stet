@@ -69,7 +69,9 @@ fn Decoder.scan(edit self, chunk: [u8]) {
 }
 
 fn add_section(section: Section, edit blocks: Blocks, edit spool: Spool) {
-  if section.number == 0 {
+  if section.is_spare {
+    blocks.add_heading(section.block, none)
+  } else if section.number == 0 {
     blocks.add_heading(section.block, heading.parse(section.payload))
   } else if blocks.add_section(section.block, section.number, section.payload.size) is some(slot) {
     // A section that's too long for its slot makes its block damaged, so it's never read back.

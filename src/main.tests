@@ -341,3 +341,11 @@ test "a bad list is refused before anything is printed" with scenarios {
     }
   })
 }
+
+test "a block with only spare lines is reported, and they aren't taken for sections"
+    with scenarios {
+  with_tool(() => {
+    expect decode_text(`{s1,prqLmxWt26,H1FKOTQ38fhvB092KUTdP9jEfGab8PpGTHUUQM7VXnoOfrW1Ra0uW}`)
+      == damaged("block 8ba1caa2: missing section 0, and any after 0")
+  })
+}

@@ -2,21 +2,24 @@ import random
 import ./mail { Glued, Quote, Width, fold, quote, refill }
 import ./section { BlockId, full_size }
 
-// The sections that were sent or found, as their numbers and payloads.
+// The sections that were sent or found, as their numbers and payloads. A spare line's number is
+// negative.
 type Sections = List<(Int, List<u8>)>
 
-// Returns five sections with random payloads. The last is short.
+// Returns five sections with random payloads, of which the last is short, and then a spare line.
 fn random_sections(edit rng: random.Rng) -> Sections {
   List.filled_by(5, i => {
     size = if i < 4 { full_size } else { rng.below(full_size) }
     (8 + i, List.filled_by(size, _ => u8(rng.below(256))))
-  })
+  }) + [(-201, List.filled_by(full_size, _ => u8(rng.below(256))))]
 }
 
 fn text_of(sections: Sections) -> Text {
   var text = List<u8>()
   for (number, payload) in sections {
-    Section { block: BlockId(7), number, payload }.write(edit text)
+    Section { block: BlockId(7), number: number.abs(), payload, is_spare: number < 0 }.write(
+      edit text
+    )
   }
 
   text.utf8_lossy()
@@ -29,7 +32,11 @@ fn scan(text: [u8], chunk_size: Int = 4096) -> Sections {
     var at = 0
     while at < chunk.size {
       at += scanner.read(chunk[at..])
-      if scanner.section() is some(section) { found.push((section.number, copy section.payload)) }
+      if scanner.section() is some(section) {
+        found.push(
+          (if section.is_spare { -section.number } else { section.number }, copy section.payload)
+        )
+      }
     }
   }
 
@@ -256,4 +263,9 @@ test "data that looks like the prefix is kept" {
   piece = line.first_bytes(13).last_bytes(3)
   expect scan("{piece}> {line.first_bytes(10)}\n{piece}> {line.last_bytes(line.size - 13)}")
     == sections
+}
+
+test "a prefix that's an s doesn't hide a heading, or add or remove a spare line's sign" {
+  sections: Sections = [(0, copy "heading".bytes), (1, copy "data".bytes), (-1, copy "sum".bytes)]
+  expect scan(quote(fold(text_of(sections), each(1..8)), each("s", "s> ", "s "))) == sections
 }

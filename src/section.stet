@@ -10,6 +10,9 @@
 //
 // Numbers in bytes have their lowest byte first. Section 0 holds the block's heading. Sections 1
 // and up hold the file, 40 bytes each, with the remainder in the last.
+//
+// A spare line is framed in the same way, but has an s before its number, as in {s17,SYMBOLS}, and
+// its CRC takes that number as negative. There's no s0, whose CRC would be that of a heading.
 
 must not panic
 
@@ -20,6 +23,7 @@ import ./alphabet { Progress, is_symbol, packing }
 
 pub const opener: u8 = '{'
 pub const closer: u8 = '}'
+const spare_sign: u8 = 's'
 
 // With this many bytes of the file, a line has at most 72 columns until section 100,000.
 pub const full_size = 40
@@ -36,20 +40,33 @@ const max_bytes = id_size + max_payload + crc_size
 
 pub type Number = Int where 0 <= it <= max_number
 pub type BlockId = distinct u32
-pub data Section { block: BlockId, number: Number, payload: [u8] } where payload.size <= max_payload
+
+pub data Section { block: BlockId, number: Number, payload: [u8], is_spare: Bool = false }
+  where payload.size <= max_payload and (number >= 1 or not is_spare)
 
 // The bytes that a section's symbols stand for, as the top of this file gives them.
 pub spec fn Section.frame(self) -> [u8] {
   id_and_payload = u32(@block).le_bytes()[..] + @payload
-  of_number = crc.crc32_of(0, u64(@number).le_bytes())
+  of_number = crc.crc32_of(0, number_bytes(@number, @is_spare))
   id_and_payload + crc.crc32_of(of_number, id_and_payload).le_bytes()[..]
 }
 
 // What stands between the braces of its line.
-pub spec fn Section.symbols(self) -> [u8] { signed_decimal(@number) + [','] + packing(@frame()) }
+pub spec fn Section.symbols(self) -> [u8] {
+  sign(@is_spare) + signed_decimal(@number) + [','] + packing(@frame())
+}
 
-fn checksum(number: Number, id_and_payload: [u8]) -> u32 {
-  crc.crc32(crc.crc32(0, u64(number).le_bytes()), id_and_payload)
+spec fn sign(is_spare: Bool) -> [u8] {
+  if is_spare { ['s'] } else { [] }
+}
+
+spec fn number_bytes(number: Number, is_spare: Bool) -> [u8; 8] {
+  u64.wrap(if is_spare { -number } else { number }).le_bytes()
+}
+
+fn checksum(number: Number, is_spare: Bool, id_and_payload: [u8]) -> u32 {
+  signed = if is_spare { -number } else { number }
+  crc.crc32(crc.crc32(0, u64.wrap(signed).le_bytes()), id_and_payload)
 }
 
 // Appends the section's line, with its line break.
@@ -60,9 +77,10 @@ pub fn Section.write(self, edit text: List<u8>) {
   crc_at = id_size + @payload.size
   bytes.store_le32(0, u32(@block))
   bytes[id_size..crc_at].copy_from(@payload)
-  bytes.store_le32(crc_at, checksum(@number, bytes[..crc_at]))
+  bytes.store_le32(crc_at, checksum(@number, @is_spare, bytes[..crc_at]))
 
   text.push(opener)
+  if @is_spare { text.push(spare_sign) }
   text.extend_number(@number, 10)
   text.push(',')
   alphabet.pack(bytes[..crc_at + crc_size], edit text)
@@ -80,11 +98,12 @@ pub type Draft {
 // How far a draft has got.
 pub type Place {
   stage: Stage = :number,
+  is_spare: Bool = false,
   number: Number = 0,
   progress: Progress,
   pub readonly symbols: ProofOnly<List<u8>> = proof_only([]),  // all that it has had
 }
-  claim is_after(@symbols, @stage, @number, @progress.symbols)
+  claim is_after(@symbols, @stage, @is_spare, @number, @progress.symbols)
 
 type Stage = number | bytes | spoiled
 
@@ -94,6 +113,7 @@ pub spec fn Draft.is_sound(self) -> Bool { @place.progress.has_filled(@bytes) }
 // Whether it has unpacked this section's bytes, with the CRC that's right for them, and no more.
 pub spec fn Draft.holds(self, section: Section) -> Bool {
   @place.number == section.number
+    and @place.is_spare == section.is_spare
     and @place.progress.size <= max_bytes
     and @bytes[..@place.progress.size] == section.frame()
 }
@@ -145,10 +165,14 @@ fn Place.add_to_number(edit self, symbol: u8) {
   claim @symbols == old @symbols + [symbol] and identical(@progress, old @progress)
 
   @symbols = proof_only(@symbols + [symbol])
-  if symbol == ',' {
+  if @is_spare and @number == 0 and symbol is not '1'..='9' {
+    @stage = :spoiled
+  } else if symbol == ',' {
     @stage = :bytes
   } else if symbol.to_digit(10) is some(digit) and Number.of(@number * 10 + digit) is some(number) {
     @number = number
+  } else if symbol == spare_sign and @number == 0 {
+    @is_spare = true
   } else {
     @stage = :spoiled
   }
@@ -159,12 +183,12 @@ pub fn Draft.close(edit self) -> Bool {
   claim result == @is_closed and @is_closed == (old self).can_close()
   claim identical(self, Draft { ..old self, is_closed: @is_closed })
 
-  Place { stage, number, progress, .. } = @place
+  Place { stage, is_spare, number, progress, .. } = @place
   crc_at = progress.size - crc_size
   @is_closed = stage == :bytes
     and progress.is_at_end()
     and id_size <= crc_at <= id_size + max_payload
-    and @bytes.load_le32(crc_at) == checksum(number, @bytes[..crc_at])
+    and @bytes.load_le32(crc_at) == checksum(number, is_spare, @bytes[..crc_at])
   @is_closed
 }
 
@@ -175,7 +199,12 @@ pub fn Draft.section(self) -> Section? {
 
   if not @is_closed { return none }
   payload = try @bytes[..max_bytes - crc_size].slice(id_size, @place.progress.size - crc_size)
-  Section { block: BlockId(@bytes.load_le32(0)), number: @place.number, payload }
+  Section {
+    block: BlockId(@bytes.load_le32(0)),
+    number: @place.number,
+    payload,
+    is_spare: @place.is_spare,
+  }
 }
 
 // What `write` puts between the braces is all symbols, and never spoils a draft.

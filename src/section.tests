@@ -18,6 +18,12 @@ fn is_section(symbols: [u8]) -> Bool {
 test "the format of a line" {
   expect line_of(Section { block: BlockId(0x1234_5678), number: 17, payload: "hello" })
     == "\{17,k5hv4oLNI6TSDfrqht}\n".bytes
+  expect line_of(Section {
+    block: BlockId(0x1234_5678),
+    number: 17,
+    payload: "hello",
+    is_spare: true,
+  }) == "\{s17,k5hv4oLNI6TScEjG8l}\n".bytes
 }
 
 test "a full line has 72 columns at section 99,999" {
@@ -29,9 +35,10 @@ test "a section reads back, wherever it's cut" (
   id: u32,
   number: Number,
   payload: Payload,
+  is_spare: Bool,
   cut: u8,
 ) {
-  section = Section { block: BlockId(id), number, payload }
+  section = Section { block: BlockId(id), number, payload, is_spare: is_spare and number >= 1 }
   symbols = symbols_of(section)
   var draft = Draft.new()
   draft.add(symbols[..cut % symbols.size])
@@ -41,11 +48,12 @@ test "a section reads back, wherever it's cut" (
 }
 
 test "a section with any one symbol changed, lost or added is refused" {
-  symbols = symbols_of(Section { block: BlockId(7), number: 12, payload: "some bytes" })
+  is_spare = each(false, true)
+  symbols = symbols_of(Section { block: BlockId(7), number: 12, payload: "some bytes", is_spare })
   expect is_section(symbols)
   for at, symbol in symbols {
     expect not is_section(concat([symbols[..at], symbols[at + 1..]]))
-    for other in "01aZ,?".bytes {
+    for other in "01asZ,?".bytes {
       expect not is_section(concat([symbols[..at + 1], [other], symbols[at + 1..]]))
       if other != symbol {
         expect not is_section(concat([symbols[..at], [other], symbols[at + 1..]]))
@@ -61,4 +69,9 @@ test "the longest payload fits, and a longer one or a huge number spoils a draft
   var draft = Draft.new()
   draft.add(each(symbols_of(longest) + ['0'], copy "{max_number + 1},".bytes, copy "1a".bytes))
   expect draft.is_spoiled()
+}
+
+test "an s in front doesn't turn a section or a heading into a spare line" {
+  symbols = symbols_of(Section { block: BlockId(7), number: each(0, 1, 12), payload: "bytes" })
+  expect not is_section(concat(["s", symbols]))
 }
