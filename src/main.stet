@@ -3,7 +3,7 @@ import file_changes
 import io
 import system
 import ./decode { Decoder }
-import ./encode { Sending }
+import ./encode { Sending, SpareCount }
 import ./report
 import ./selection
 
@@ -34,21 +34,23 @@ type Command =
   | decode(messages: List<cli.FileOrDash>, Decode)
 
 data Encode {
-  only: Text?,  // print just these sections, such as "0, 3-4, 7-"
-}
+  spare: SpareCount?,  // add N spare lines, from 1 to 50, to each 200 sections
+  only: Text?,         // print just these sections, such as "0, 3-4, 7-"
+} where spare is none or only is none, "--spare and --only can't be used together"
 
 data Decode {
   into: cli.File?,  // where to save them, if not in the current folder
 }
 
 Options is cli.Cli { command as "COMMAND" }
-Encode is cli.Cli { only as "--only LIST" }
+Encode is cli.Cli { spare as "--spare N", only as "--only LIST" }
 Decode is cli.Cli { into as "--into FOLDER" }
 
 const exit_damaged: u8 = 1
 const exit_trouble: u8 = 2
 
 fn Encode.sending(self) -> Sending {
+  if @spare is some(count) { return :with_spares(count) }
   if @only is some(list) { :only(selection.parse(list)) } else { :plain }
 }
 

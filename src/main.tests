@@ -349,3 +349,67 @@ test "a block with only spare lines is reported, and they aren't taken for secti
       == damaged("block 8ba1caa2: missing section 0, and any after 0")
   })
 }
+
+const gate_note = """
+  Meet at the north gate at nine.
+  Bring the blue folder and both keys.
+  The code is 4417.
+  Don't be late.
+
+  """
+
+// These are the ticket's lines for it, with two spare ones.
+const gate_lines: List<Text> = [
+  `{0,nyww4wh000000000kPLN9Lt4t4DZdSUX9gktZoXSJ6fsJ7LvqGU8ql}`,
+  `{1,nyww4vVNHGdlhGdlJ6LN86XSjODp86JLJ6flhGdlIoNsHexadO9PIojlJ6LCD,CB}`,
+  `{2,nyww4wflhoTVHe1oIwTnHG8lhgXn869SJ6lliwFXjuxaF6LN86BSH6fliGBos,Fs}`,
+  `{3,nyww4u0vB34WAlP4IwxOJ21mHe1rhGDNAlQDCsIO}`,
+  `{s1,nyww4xWt26,H1FKOTQ38fhvB092KUTdP9jEfGab8PpGTHUUQM7VXnoOfrW2bt31j}`,
+  `{s2,nyww4U?lX?uQMY7aJPtgXTGUaBIw0LKSc,Wf8,U7ebr4?5J4PUaOYeCfGf0duZkI}`,
+  `{0,nyww4wh000000000kPLN9Lt4t4DZdSUX9gktZoXSJ6fsJ7LvqGU8ql}`,
+]
+
+test "spare lines follow the sections, and then the heading comes again" with scenarios {
+  with_tool(() => {
+    write_file("note.txt", gate_note)
+    expect run_command("encode note.txt --spare 2")
+      == CommandResult { stdout: gate_lines.join("\n") + "\n" }
+  })
+}
+
+test "each group has its own spare lines, which don't depend on how many there are" with scenarios {
+  with_tool(() => {
+    write_file("rows.txt", numbered_lines("row", 5, 815))
+    lines = run_command("encode rows.txt --spare 50").stdout.lines()
+    expect lines[201] == `{s1,CQjJkxYoalw5LHDJhFgcXmpBLhgfGkJFMshq3hg5NbgoFhYoalw5LHE585fv,cmB}`
+    expect lines[202] == `{s2,CQjJkxYoalw5LEb3PVgcXmpBLhfU0u5FMshq3hg5btZgFhYoalw5LEbCv5Fd2L4s}`
+    expect lines[256] == `{s201,CQjJkwbS2pJaeq8dbR9MAtq7enqm42?ehuzaLvPapOacvPAeV0lb30Xs,pUm75UW}`
+  })
+}
+
+test "the groups end after each 200 sections, and an empty file has none" with scenarios {
+  with_tool(() => {
+    for size in [0, 1, 8000, 8001, 32_000, 32_001] {
+      write_file("f", List.filled(size, u8(1)))
+      plain = run_command("encode f").stdout.lines()
+      var expected: List<Text> = [plain[0]]
+      for i, sections in plain[1..].chunks(200).list() {
+        expected += sections.map(line => "{line}")
+          + ["\{s{200 * i + 1}", "\{s{200 * i + 2}", copy plain[0]]
+      }
+
+      printed = run_command("encode f --spare 2").stdout.lines()
+      expect printed.map(line => "{if line.starts_with("\{s") { line.cut(',').0 } else { line }}")
+        == expected
+    }
+  })
+}
+
+test "a bad number of spare lines is refused, and so are both options together" with scenarios {
+  with_tool(() => {
+    for options in ["0", "51", "-1", "two", "''", "", "2 --only 1"] {
+      result = run_command("encode docs/note.txt --spare {options}")
+      expect result.exit_code == 2 and result.stdout == "" and result.stderr.contains("--spare")
+    }
+  })
+}
