@@ -28,3 +28,41 @@ pub fn spare_bytes(spare: SpareIndex, bytes: [u8]) -> SpareBytes {
 
   sum
 }
+
+// An equation has a factor for each lost section, and then what those multiples add up to.
+type Equation = [u8; max_spares + full_size]
+
+pub data Spare { index: SpareIndex, bytes: SpareBytes }
+
+// Fills in the lost sections of a group, whose bytes have to be zeros so far. It takes a different
+// spare line for each.
+pub fn rebuild(edit bytes: [u8], lost: [SectionIndex], spares: [Spare]) {
+  require bytes.size <= group_bytes, lost.size == spares.size <= max_spares
+
+  var equations = spares.map(spare => equation_of(spare, bytes, lost))
+
+  // This is Gauss-Jordan elimination. The weights form a Cauchy matrix, of which every square part
+  // has an inverse, so no pivot is ever 0.
+  for i in 0..lost.size {
+    var pivot: Equation = [0; max_spares + full_size]
+    field.add_multiple(edit pivot, field.inverse(equations[i][i]), equations[i])
+    for edit equation in equations { field.add_multiple(edit equation, equation[i], pivot) }
+    equations[i] = pivot
+  }
+
+  for i, index in lost {
+    edit section = bytes[index * full_size..min((index + 1) * full_size, bytes.size)]
+    section.copy_from(equations[i][max_spares..max_spares + section.size])
+  }
+}
+
+// Taking the sections that arrived away from a spare line leaves the share of the lost ones.
+fn equation_of(spare: Spare, bytes: [u8], lost: [SectionIndex]) -> Equation {
+  var equation: Equation = [0; max_spares + full_size]
+  for i, index in lost { equation[i] = weight(spare.index, index) }
+  for at, known in spare_bytes(spare.index, bytes) {
+    equation[max_spares + at] = spare.bytes[at] ^ known
+  }
+
+  equation
+}
