@@ -1,15 +1,29 @@
 // A group is up to 200 sections that share spare lines. Within it, sections and spare lines are
 // each counted from 0. Spare line j is the sum of each section k, divided by k XOR (200 + j).
 import ./field
-import ./section { full_size }
+import ./section { Number, full_size, max_number }
 
 pub const group_size = 200
 pub const group_bytes = group_size * full_size
 pub const max_spares = 50
 
+pub type GroupNumber = Int where 0 <= it <= max_number / group_size
 pub type SectionIndex = Int where 0 <= it < group_size
 pub type SpareIndex = Int where 0 <= it < max_spares
 pub type SpareBytes = [u8; full_size]
+
+// Groups are counted from 0 too. These two take the number of a section or of a spare line.
+pub fn group_of(number: Number) -> GroupNumber {
+  require number >= 1
+
+  (number - 1) / group_size
+}
+
+pub fn index_of(number: Number) -> SectionIndex {
+  require number >= 1
+
+  (number - 1) % group_size
+}
 
 fn weight(spare: SpareIndex, section: SectionIndex) -> u8 {
   claim never panics

@@ -36,6 +36,12 @@ pub fn Spool.read_with<E>(edit self, at: Size, size: Size, add: fn([u8]) fails E
   }
 }
 
+// Fills `bytes` with what's at this offset.
+pub fn Spool.read(edit self, at: Size, edit bytes: [u8]) {
+  @flush()
+  if @file.read_at(at, edit bytes) < bytes.size { fail @file.error(:changed) }
+}
+
 fn Spool.flush(edit self) {
   if @buffered > 0 { @file.write_at(@buffer_at, @buffer[..@buffered]) }
   @buffered = 0
