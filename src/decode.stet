@@ -2,23 +2,26 @@
 import file_changes
 import io
 import sha256
-import ./block { Block, Damage }
+import ./block { Block, Damage, Span }
 import ./blocks { Blocks }
 import ./encode
 import ./file_name { FileName }
 import ./heading { Heading, digest_of }
+import ./mend
 import ./salvage { Salvage }
 import ./scanner { Scanner }
 import ./section { BlockId, Section, full_size }
+import ./spares { GroupId, Spares }
 import ./spool { Spool }
 
-pub type Outcome = saved(FileName) | damaged(Damage)
+pub type Outcome = saved(FileName) | mended(FileName, rebuilt: List<Span>) | damaged(Damage)
 
 pub type Decoder {
   folder: io.Folder,
   scanner: Scanner,
   salvage: Salvage,
   spool: Spool,
+  spares: Spares,
   blocks: Blocks,
 }
   claim @scanner.is_in_step()
@@ -30,6 +33,7 @@ pub fn Decoder.new(folder: Path) -> Decoder {
     scanner: Scanner.new(),
     salvage: Salvage.new(),
     spool: Spool.new(folder),
+    spares: Spares.new(folder),
     blocks: Blocks.new(),
   }
 }
@@ -58,33 +62,86 @@ fn Decoder.scan(edit self, chunk: [u8]) {
     var rest = if found is none { text } else { text[..text.size - 1] }
     while not rest.is_empty() {
       rest = rest[@salvage.read(rest)..]
-      if @salvage.section() is some(section) { add_section(section, edit @blocks, edit @spool) }
+      if @salvage.section() is some(section) {
+        add_section(section, edit @blocks, edit @spool, edit @spares)
+      }
     }
 
     if found is some(section) {
       @salvage.skip_section()
-      add_section(section, edit @blocks, edit @spool)
+      add_section(section, edit @blocks, edit @spool, edit @spares)
     }
   }
 }
 
-fn add_section(section: Section, edit blocks: Blocks, edit spool: Spool) {
+fn add_section(section: Section, edit blocks: Blocks, edit spool: Spool, edit spares: Spares) {
   if section.is_spare {
     blocks.add_heading(section.block, none)
+    spares.add(section)
   } else if section.number == 0 {
     blocks.add_heading(section.block, heading.parse(section.payload))
   } else if blocks.add_section(section.block, section.number, section.payload.size) is some(slot) {
-    // A section that's too long for its slot makes its block damaged, so it's never read back.
+    // A section that's too long for its slot makes its block damaged, so it's never saved. One
+    // that's short is padded, so that its slot can be read in full if its group is rebuilt.
+    size = section.payload.size
     spool.write(slot * full_size, section.payload.first_items(full_size))
+    if size < full_size {
+      spool.write(slot * full_size + size, [u8(0); full_size][size..])
+    }
   }
 }
 
 // Saves each whole block, and tells `report` what became of every block.
 pub fn Decoder.finish(edit self, report: fn(BlockId, read Heading?, Outcome)) {
+  if not @spares.is_empty() { @spares.shelve(groups_with_gaps(@blocks)) }
+
   _lock = @folder.lock()  // Without it, a run that wants the same name as another would fail.
-  for id, block in @blocks.by_id {
-    report(id, block.heading, recover(id, block, edit @spool, @folder))
+  for id in @blocks.by_id.keys() {
+    outcome = @recover_or_mend(id)
+    report(id, block_of(@blocks, id).heading, outcome)
   }
+}
+
+fn groups_with_gaps(blocks: Blocks) -> List<GroupId> {
+  var groups = List<GroupId>()
+  for id, block in blocks.by_id {
+    if block.damage() is some(:missing(gaps)) {
+      for group in mend.groups_to_try(gaps) { groups.push((id, group)) }
+    }
+  }
+
+  groups
+}
+
+fn block_of(blocks: Blocks, id: BlockId) -> read Block {
+  blocks.by_id.get(id) else panic("no block is ever forgotten")
+}
+
+fn Decoder.recover_or_mend(edit self, id: BlockId) -> Outcome {
+  as_it_came = recover(id, block_of(@blocks, id), edit @spool, @folder)
+  :damaged(:missing(gaps)) = as_it_came else return as_it_came
+  if not @fill_gaps(id, gaps) { return as_it_came }
+
+  // Rebuilt sections count as arrived, and have to pass the same checks.
+  match recover(id, block_of(@blocks, id), edit @spool, @folder) {
+    :saved(name) => :mended(name, gaps)
+    :damaged(:missing(left)) => :damaged(:missing(left))
+    else => as_it_came
+  }
+}
+
+// Adds the sections that can be rebuilt to their block, and returns whether there were any.
+fn Decoder.fill_gaps(edit self, id: BlockId, gaps: [Span]) -> Bool {
+  var has_rebuilt = false
+  for group in mend.groups_to_try(gaps) {
+    for rebuilt in mend.rebuild(id, block_of(@blocks, id), group, edit @spool, edit @spares) {
+      section = Section { block: id, number: rebuilt.number, payload: rebuilt.payload }
+      add_section(section, edit @blocks, edit @spool, edit @spares)
+      has_rebuilt = true
+    }
+  }
+
+  has_rebuilt
 }
 
 fn recover(id: BlockId, block: Block, edit spool: Spool, folder: io.Folder) -> Outcome {

@@ -112,6 +112,15 @@ pub fn Layout.add(edit self, number: Number, edit end: Size) -> Size? {
   slot
 }
 
+// Returns none if the section hasn't arrived.
+pub fn Layout.run_with(self, number: Number) -> Run? {
+  claim (result is not none) == @slots.has(number)
+  claim if result is some(run) { run.has(number) and agrees(run, @slots) }
+
+  run = try @run_up_to(number)
+  if number <= run.last { run } else { none }
+}
+
 // Returns the last run that begins at this section or before it.
 fn Layout.run_up_to(self, number: Number) -> Run? {
   claim if result is some(run) { run.first <= number and @runs.get(run.first) == run }

@@ -8,10 +8,14 @@ import ./section { BlockId }
 pub fn line(id: BlockId, heading: read Heading?, outcome: Outcome) -> Text {
   name = if heading is some(known) { file_name.safe(known.name) } else { "block {u32(id).hex(8)}" }
   match outcome {
-    :saved(saved_name) if saved_name == name => "whole: {name}"
-    :saved(saved_name) => "whole: {name}: saved as {saved_name}"
+    :saved(saved_name) => whole(name, saved_name)
+    :mended(saved_name, rebuilt) => "{whole(name, saved_name)}: rebuilt {sections(rebuilt)}"
     :damaged(damage) => "damaged: {name}: {reason(damage)}"
   }
+}
+
+fn whole(name: Str, saved_name: Str) -> Text {
+  if saved_name == name { "whole: {name}" } else { "whole: {name}: saved as {saved_name}" }
 }
 
 fn reason(damage: Damage) -> Text {
