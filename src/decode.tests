@@ -6,19 +6,26 @@ import ./report
 
 with Fs, Disk, FileInfo, FileControl = FakeDisk.new()
 
-// Full sections arrive, each as its block's id and its number.
+// Full sections arrive, each as its block's id and its number, which is negative for a spare line.
 fn decoder_after(arrivals: [(u32, Int)]) -> Decoder {
   var decoder = Decoder.new("."), line = List<u8>()
   for (id, number) in arrivals {
     line.clear()
-    Section { block: BlockId(id), number, payload: [u8(7); full_size] }.write(edit line)
+    Section {
+      block: BlockId(id),
+      number: number.abs(),
+      payload: [u8(7); full_size],
+      is_spare: number < 0,
+    }.write(edit line)
+
     decoder.scan(line)
   }
 
   decoder
 }
 
-// The blocks are the only part of a decoder that can grow, and copying them shows how far.
+// The blocks are the only part of a decoder that can grow as it reads, and copying them shows how
+// far.
 fn memory_after(arrivals: [(u32, Int)]) -> Int {
   decoder = decoder_after(arrivals)
   var copies = List<Blocks>()
@@ -57,11 +64,34 @@ test "a long conversation takes no memory" {
   expect sim.bytes_allocated(() => decoder.scan(talk)) == 0
 }
 
+test "spare lines take no memory, however many there are and in any order" {
+  var decoder = decoder_after([(1, 1)]), text = List<u8>()
+  for i in 0..2000 {
+    number = 200 * (i * 7 % 2000) + i % 50 + 1
+    Section { block: BlockId(1), number, payload: [u8(7); full_size], is_spare: true }.write(
+      edit text
+    )
+  }
+
+  // The fake disk allocates as the buffer is emptied, so this stays within one bufferful.
+  lines = text.split('\n').list()
+  for line in lines[500..] { decoder.scan(line) }
+  expect sim.bytes_allocated(() => for line in lines[..300] { decoder.scan(line) }) == 0
+}
+
+test "spare lines between its groups don't add to what a large block keeps" {
+  lines = in_order(1000).chunks(200).list().flat_map(sections => {
+    copy sections + sections[..3].map(((id, number)) => (id, -number))
+  })
+
+  expect memory_after(lines) == memory_after(in_order(1))
+}
+
 // Writes a random file called f, and returns its block, which has sections 0 to 5.
-fn random_block(seed: Int) -> Text {
+fn random_block(seed: Int, sending: encode.Sending = :plain) -> Text {
   var rng = random.new(seed), text = List<u8>()
   Fs.files["f"] = List.filled_by(4 * full_size + 1 + rng.below(full_size), _ => u8(rng.below(256)))
-  encode.encode(io.open("f"), "f", :plain, lines => text.extend(lines))
+  encode.encode(io.open("f"), "f", sending, lines => text.extend(lines))
   text.utf8_lossy()
 }
 
@@ -71,7 +101,7 @@ fn report_on(text: [u8], chunk_size: Int = 4096) -> Text {
   for chunk in text.chunks(chunk_size) { decoder.scan(chunk) }
   decoder.finish((id, heading, outcome) => {
     lines.add(report.line(id, heading, outcome))
-    if outcome is :saved(name) { expect io.read("out/{name}") == io.read("f") }
+    if outcome is :saved(name) | :mended(name, _) { expect io.read("out/{name}") == io.read("f") }
   })
 
   lines
@@ -147,8 +177,26 @@ test "no change of line breaks matters, before a prefix is added or after" (
   rewraps: List<Rewrap>,
   chunk_size: u8,
 ) {
+  expect report_on(rewrapped(random_block(seed), width, style, rewraps), Int(chunk_size) + 1)
+    == "whole: f"
+}
+
+test "no change of line breaks matters to spare lines either" (
+  seed: u32,
+  width: Width,
+  style: Signed,
+  rewraps: List<Rewrap>,
+  chunk_size: u8,
+) {
+  spare_lines = random_block(seed, :with_spares(5)).lines()[6..].join("\n")
+  expect report_on(rewrapped(spare_lines, width, style, rewraps), Int(chunk_size) + 1)
+    == "whole: f: rebuilt sections 1-5"
+}
+
+// Cuts the lines, gives each piece a prefix, and then changes the line breaks again.
+fn rewrapped(lines: Str, width: Width, style: Signed, rewraps: [Rewrap]) -> Text {
   var text = ""
-  for i, line in "Here it is:\n{fold(random_block(seed), width)}".lines() {
+  for i, line in "Here it is:\n{fold(lines, width)}".lines() {
     text.add("{style.prefix.replace("N", (i % 60).zero_pad(2))}{line}\n")
   }
 
@@ -162,5 +210,5 @@ test "no change of line breaks matters, before a prefix is added or after" (
     }
   }
 
-  expect report_on(text, Int(chunk_size) + 1) == "whole: f"
+  text
 }
