@@ -75,6 +75,12 @@ fn Decoder.scan(edit self, chunk: [u8]) {
 }
 
 fn add_section(section: Section, edit blocks: Blocks, edit spool: Spool, edit spares: Spares) {
+  // A spare line changes nothing that's known of any block, and no section's bytes.
+  claim if section.is_spare {
+    identical(spool, old spool)
+      and every id, block in old blocks.by_id { identical(blocks.by_id.get(id), some(block)) }
+  }
+
   if section.is_spare {
     blocks.add_heading(section.block, none)
     spares.add(section)
@@ -118,6 +124,18 @@ fn block_of(blocks: Blocks, id: BlockId) -> read Block {
 }
 
 fn Decoder.recover_or_mend(edit self, id: BlockId) -> Outcome {
+  // Spare lines are only used on a block that has a gap without them.
+  claim before Decoder.fill_gaps(_, _, gaps) { recover returned :damaged(:missing(gaps)) }
+
+  // With them or without, only `recover` calls a block whole, and its word stands.
+  claim if succeeds and result is :saved(name) | :mended(name, _) { recover returned :saved(name) }
+  claim if succeeds and result is :damaged(_) { (recover never returned :saved(_)) }
+
+  // The sections that are reported as rebuilt are those that were missing.
+  claim if succeeds and result is :mended(_, rebuilt) {
+    recover returned :damaged(:missing(rebuilt))
+  }
+
   as_it_came = recover(id, block_of(@blocks, id), edit @spool, @folder)
   :damaged(:missing(gaps)) = as_it_came else return as_it_came
   if not @fill_gaps(id, gaps) { return as_it_came }

@@ -34,7 +34,7 @@ type Command =
   | decode(messages: List<cli.FileOrDash>, Decode)
 
 data Encode {
-  spare: SpareCount?,  // add N spare lines, from 1 to 50, to each 200 sections
+  spare: SpareCount?,  // add N spare lines to each 200 sections
   only: Text?,         // print just these sections, such as "0, 3-4, 7-"
 } where spare is none or only is none, "--spare and --only can't be used together"
 

@@ -1,6 +1,7 @@
 // Works out which of a block's missing sections its spare lines can give back, and their bytes.
-import ./block { Block, Span }
+import ./block { Block, Span, section_count }
 import ./group { GroupNumber, SectionIndex, group_bytes, group_of, group_size }
+import ./heading { Heading }
 import ./section { BlockId, Number, full_size }
 import ./spares { Spares }
 import ./spool { Spool }
@@ -28,13 +29,20 @@ pub fn rebuild(
   edit spool: Spool,
   edit spares: Spares,
 ) -> List<Rebuilt> {
+  spec missing = missing_in(block, group_number, 200)
+  claim if succeeds and missing.size > (old spares).count((id, group_number)) { result.is_empty() }
+  claim if succeeds and missing.size <= (old spares).count((id, group_number)) {
+    result.size == missing.size
+      and every i, rebuilt in result { rebuilt.number == 200 * group_number + missing[i] + 1 }
+  }
+
   spare_count = spares.count((id, group_number))
   if spare_count == 0 { return [] }
 
   heading = block.heading else panic("only a block with a heading has a list of gaps to mend")
   first = group_number * group_size + 1
   size = min(heading.size - group_number * group_bytes, group_bytes)
-  lost = lost_sections(block, first, size.ceil_div(full_size))
+  lost = lost_sections(block, heading, group_number)
   if lost.size > spare_count { return [] }
 
   var bytes = List.filled(size, u8(0))
@@ -46,17 +54,33 @@ pub fn rebuild(
   })
 }
 
-// Of this many sections from `first` on, returns those that haven't arrived.
-fn lost_sections(block: Block, first: Number, count: Int) -> List<SectionIndex> {
-  require count <= group_size
+// The section would begin inside the file, and hasn't arrived.
+spec fn is_missing(block: Block, number: Int) -> Bool {
+  block.heading is some(heading)
+    and (number - 1) * 40 < heading.size
+    and not block.layout.slots.has(number)
+}
 
-  claim every index in 0..group_size {
-    result.has(index) == (index < count and not block.layout.slots.has(first + index))
-  }
+// Those that are missing among the group's first `count` sections.
+spec fn missing_in(block: Block, group_number: Int, count: Int) -> [Int] {
+  range_list(0, count).filter(index => is_missing(block, 200 * group_number + index + 1))
+}
+
+fn lost_sections(block: Block, heading: Heading, group_number: GroupNumber) -> List<SectionIndex> {
+  proved require block.heading == heading
+
+  claim result.size == missing_in(block, group_number, 200).size
+  claim every i, index in result { index == missing_in(block, group_number, 200)[i] }
 
   var lost = List<SectionIndex>()
-  for index in 0..count {
-    if block.layout.run_with(first + index) is none { lost.push(index) }
+  for index in 0..group_size {
+    invariant lost.size == missing_in(block, group_number, index).size
+    invariant every i, earlier in lost { earlier == missing_in(block, group_number, index)[i] }
+
+    number = group_number * group_size + index + 1
+    if number <= section_count(heading.size) and block.layout.run_with(number) is none {
+      lost.push(index)
+    }
   }
 
   lost
