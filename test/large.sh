@@ -12,6 +12,19 @@ head -c 10000000 large > medium
 "$PROGRAM" encode medium | tac | "$PROGRAM" decode --into out > report
 cmp medium out/medium
 
+# One line in 500 is lost from the large file, and a fifth of the lines from the medium one.
+rm -rf out
+"$PROGRAM" encode large --spare 2 | awk 'NR % 500' | "$PROGRAM" decode --into out > report
+grep -q '^whole: large: rebuilt sections 493, 987, ' report
+cmp large out/large
+"$PROGRAM" encode medium --spare 50 | awk '!/^\{s?[0-9]*[16],/' | tac |
+  "$PROGRAM" decode --into out > report
+grep -q '^whole: medium: rebuilt sections 1, 6, 11, ' report
+cmp medium out/medium
+
+# A long list is resent.
+test "$("$PROGRAM" encode large --only "$(seq -s , 2500000 -200 1)" | wc -l)" = 12500
+
 # Two blocks have their lines alternating, and each is doubled.
 tail -c 10000000 large > other
 "$PROGRAM" encode other > other.txt

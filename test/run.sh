@@ -48,6 +48,24 @@ is_damaged "sed '/^{3,/d; /^{7,/,/^{9,/d'" 'missing sections 3, 7-9'
 is_damaged 'head -n 102' 'missing sections 101-125'
 is_damaged "sed 's/^{50,/&x/'" 'missing section 50'
 
+# The lines that a report lists are resent, and mend the block.
+rm -rf out
+sed '/^{3,/d; /^{7,/,/^{9,/d' block > message
+list=$("$PROGRAM" decode message --into out | sed 's/.*missing sections //')
+"$PROGRAM" encode photo.jpg --only "$list" > resent
+test "$(wc -l < resent)" = 4
+test "$("$PROGRAM" decode message resent --into out)" = 'whole: photo.jpg'
+
+# Spare lines mend as many losses as there are of them, through the same edits.
+"$PROGRAM" encode photo.jpg --spare 3 > block
+for edit in cat 'sort -r' 'sed p' "fold -w 40 | cat -n" "fold -w 40 | sed 's/^/s/'" \
+  "fold -w 40 | sed 's/^/Ann Lee> /' | fmt | sed 's/^/> /'"; do
+  decode_after "sed '/^{[34],/d; s/^{125,/&x/' | $edit" 0 \
+    'whole: photo.jpg: rebuilt sections 3-4, 125'
+  cmp photo.jpg out/photo.jpg
+done
+is_damaged "sed '/^{[345],/d; /^{s2,/d'" 'missing sections 3-5'
+
 # A link that has the file's name isn't followed.
 rm -rf out
 mkdir out
