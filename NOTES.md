@@ -1,7 +1,9 @@
 # Notes
 
 ## Open questions
-None.
+- Should piped bytes wait in `$TMPDIR`? For now that's ignored, and they wait in /tmp. The program
+  would have to be allowed to edit all of `$TMPDIR`. The runtime would then refuse any path through
+  a link that leads out of it, which would change `decode`, and `encode` of a file.
 
 ## Rules that must always hold
 1. I get back exactly the bytes that were sent.
@@ -18,6 +20,20 @@ None.
    I get back exactly my file.
 8. Spare lines, even false ones, never give me a wrong file, or spoil a block that's whole without
    them.
+9. Piped bytes give the same lines as a file with the same name and contents, however the pipe
+   delivers them.
+10. Encoding leaves no file behind, and changes none of mine.
+
+## Pipes and names
+- `encode -` reads standard input to its end before it prints anything. Empty input is an empty
+  file. `--spare` and `--only` work, and are refused, as for a file. A file called `-` is `./-`.
+- `--name NAME` names the block, in place of `stdin` or the file's own name. Its bytes are used as
+  given, even if they start with a dash or aren't UTF-8, and are cut to 255 like any name.
+- To keep rule 6, piped bytes wait in a private file with no name, so /tmp needs room for them. If
+  that file can't be made there, it's made in the current folder. It has a name for an instant,
+  before anything is read, so a kill just then would leave it behind, empty.
+- `encode` prints nothing, says why and exits with 2 if NAME is empty or has a `/`, or if standard
+  input can't be read to its end, or there's nowhere to keep it.
 
 ## Spare lines
 - Sections 1-200 are a group, 201-400 the next, and so on. `--spare N` takes N from 1 to 50, and
@@ -75,7 +91,7 @@ None.
   line to the text can damage a block on purpose.
 
 ## Other rules
-- `encode` needs a regular file, and not a pipe, since it reads it twice. It fails if the file
+- Any path but `-` has to be a regular file, since `encode` reads it twice. It fails if the file
   changes meanwhile, and what it has printed by then is of no use. The same name and contents always
   give the same lines.
 - Lines have at most 72 columns up to section 99,999 (4 MB), and one more for each tenfold. The
