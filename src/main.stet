@@ -34,31 +34,48 @@ type Command =
   | decode(messages: List<cli.FileOrDash>, Decode)
 
 data Encode {
+  name: cli.AnyText?,  // give the block this name
   spare: SpareCount?,  // add N spare lines to each 200 sections
   only: Text?,         // print just these sections, such as "0, 3-4, 7-"
-} where spare is none or only is none, "--spare and --only can't be used together"
+}
+  where spare is none or only is none, "--spare and --only can't be used together",
+    is_name_allowed(name), "--name can't be empty or have a /"
 
 data Decode {
   into: cli.File?,  // where to save them, if not in the current folder
 }
 
 Options is cli.Cli { command as "COMMAND" }
-Encode is cli.Cli { spare as "--spare N", only as "--only LIST" }
+
+Encode is cli.Cli {
+  name as "--name NAME", spare as "--spare N", only as "--only LIST"
+}
+
 Decode is cli.Cli { into as "--into FOLDER" }
 
 const exit_damaged: u8 = 1
 const exit_trouble: u8 = 2
+
+fn is_name_allowed(name: cli.AnyText?) -> Bool {
+  text = name?.text() else return true
+  not text.is_empty() and not text.has('/')
+}
 
 fn Encode.sending(self) -> Sending {
   if @spare is some(count) { return :with_spares(count) }
   if @only is some(list) { :only(selection.parse(list)) } else { :plain }
 }
 
-fn print_block(file: cli.File, sending: Sending) -> u8 {
-  path = system.raw_name_bytes(file.setting().path_text())
-  (before, after) = path.cut_last('/')
+fn Encode.name_for(self, file: cli.File) -> List<u8> {
+  if @name is some(name) { return system.raw_name_bytes(name.text()) }
+  (before, after) = file.setting().path_text().cut_last('/')
+  system.raw_name_bytes(after else before)
+}
+
+fn print_block(file: cli.File, options: Encode) -> u8 {
+  sending = options.sending()
   opened = io.open(file.path())
-  io.with_stdout(add => encode.encode(opened, after else before, sending, add))
+  io.with_stdout(add => encode.encode(opened, options.name_for(file), sending, add))
   0
 }
 
@@ -84,7 +101,7 @@ fn recover_files(messages: [cli.FileOrDash], into: cli.File?) -> u8 {
 
 fn run(command: Command) -> u8 {
   match command {
-    :encode(file, options) => print_block(file, options.sending())
+    :encode(file, options) => print_block(file, options)
     :decode(messages, options) => recover_files(messages, options.into)
   }
 }

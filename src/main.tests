@@ -491,3 +491,45 @@ test "false spare lines spoil nothing, and true ones need a heading" with scenar
     expect read_file("out/a.txt") is none and read_file("out/b.txt") == gate_note
   })
 }
+
+test "a chosen name takes the place of a file's own" with scenarios {
+  with_tool(() => {
+    write_file("draft7.tmp", gate_note)
+    expect run_command("encode draft7.tmp --name 'café plan.txt'", input: "not this\n")
+      == CommandResult {
+        stdout: joined([
+          `{0,4owAwoh000000000kPLN9Lt4t4DZdSUX9gktZoBLHrcP871rhgxsJ7Lv4u8GP0}`,
+          `{1,4owAwnVNHGdlhGdlJ6LN86XSjODp86JLJ6flhGdlIoNsHexadO9PIojlJ6l35Jv7}`,
+          `{2,4owAwoflhoTVHe1oIwTnHG8lhgXn869SJ6lliwFXjuxaF6LN86BSH6fliGbqyJsn}`,
+          `{3,4owAwm0vB34WAlP4IwxOJ21mHe1rhGDNAlppCMXq}`,
+        ]),
+      }
+  })
+}
+
+// Returns the one line that an empty file has, if its heading has exactly this name.
+fn empty_block(name: [u8]) -> CommandResult {
+  heading = Heading { size: 0, digest: digest_of(sha256.Sha256.new()), name }
+  var line = List<u8>()
+  Section { block: heading.block_id(), number: 0, payload: heading.payload() }.write(edit line)
+  CommandResult { stdout: line.utf8_lossy() }
+}
+
+test "a chosen name is used as given, and cut to 255 bytes" with scenarios {
+  with_tool(() => {
+    write_file("f", "")
+    for name in ["-", "-x", "--spare", "..", " a\\b:\n", "a".repeat(255), "é".repeat(128)] {
+      expect run_command("encode f --name '{name}'") == empty_block(name.bytes.first_items(255))
+    }
+  })
+}
+
+test "a name that's empty or has a slash is refused, even past the cut" with scenarios {
+  with_tool(() => {
+    for name in ["", "/", "docs/note.txt", "a".repeat(255) + "/"] {
+      result = run_command("encode docs/note.txt --name '{name}'")
+      expect result.exit_code == 2 and result.stdout == ""
+      expect result.stderr.contains("--name can't be empty or have a /")
+    }
+  })
+}
