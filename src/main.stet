@@ -4,6 +4,7 @@ import io
 import system
 import ./decode { Decoder }
 import ./encode { Sending, SpareCount }
+import ./piped
 import ./report
 import ./selection
 
@@ -29,12 +30,13 @@ claim before file_changes.SaveBatch.stage(_, _, _, options, _) { options.overwri
 data Options { command: Command }
 
 type Command =
-  | encode(file: cli.File, Encode)  // print a file as a block of lines
+  // print a file, or - for standard input, as a block of lines
+  | encode(file: cli.FileOrDash, Encode)
   // recover the files in messages, or in standard input
   | decode(messages: List<cli.FileOrDash>, Decode)
 
 data Encode {
-  name: cli.AnyText?,  // give the block this name
+  name: cli.AnyText?,  // name the block, in place of the file's name or "stdin"
   spare: SpareCount?,  // add N spare lines to each 200 sections
   only: Text?,         // print just these sections, such as "0, 3-4, 7-"
 }
@@ -66,16 +68,17 @@ fn Encode.sending(self) -> Sending {
   if @only is some(list) { :only(selection.parse(list)) } else { :plain }
 }
 
-fn Encode.name_for(self, file: cli.File) -> List<u8> {
+fn Encode.name_for(self, input: cli.FileOrDash) -> List<u8> {
   if @name is some(name) { return system.raw_name_bytes(name.text()) }
+  file = input.file() else return copy "stdin".bytes
   (before, after) = file.setting().path_text().cut_last('/')
   system.raw_name_bytes(after else before)
 }
 
-fn print_block(file: cli.File, options: Encode) -> u8 {
+fn print_block(input: cli.FileOrDash, options: Encode) -> u8 {
   sending = options.sending()
-  opened = io.open(file.path())
-  io.with_stdout(add => encode.encode(opened, options.name_for(file), sending, add))
+  file = if input.path() is some(path) { io.open(path) } else { piped.copy_stdin() }
+  io.with_stdout(add => encode.encode(file, options.name_for(input), sending, add))
   0
 }
 
