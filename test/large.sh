@@ -7,6 +7,9 @@ head -c 100000000 /dev/urandom > large
 test "$(cat report)" = 'whole: large'
 cmp large out/large
 
+# It has the same lines if it's piped.
+test "$(cat large | "$PROGRAM" encode - --name large | cksum)" = "$("$PROGRAM" encode large | cksum)"
+
 # Every line is out of order.
 head -c 10000000 large > medium
 "$PROGRAM" encode medium | tac | "$PROGRAM" decode --into out > report

@@ -82,3 +82,34 @@ for command in 'encode photo.jpg' 'decode block --into out'; do
     exit 1
   fi
 done
+
+# A pipe gives a file's lines, though it comes a byte at a time, and in a folder that's read-only.
+"$PROGRAM" encode photo.jpg > block
+names=$(ls -A)
+dd if=photo.jpg bs=1 2> /dev/null | "$PROGRAM" encode - --name photo.jpg | cmp - block
+(cd /proc && "$PROGRAM" encode - --name photo.jpg) < photo.jpg | cmp - block
+test "$(ls -A)" = "$names"
+
+# A redirected file is read to its end, though it says that it's empty. A name needn't be UTF-8.
+name=$(printf 'caf\351')
+cat /proc/version > "$name"
+test "$("$PROGRAM" encode - --name "$name" < /proc/version)" = "$("$PROGRAM" encode "$name")"
+
+# Input that can't be read is refused, and so is a pipe by any other name than -.
+mkfifo fifo
+for input in '- <&-' '- < .' '- 0> /dev/null' fifo; do
+  code=0
+  sh -c "\"\$PROGRAM\" encode $input" > printed 2> complaint || code=$?
+  if [ "$code" != 2 ] || [ -s printed ] || ! grep -q '^armor: ' complaint; then
+    echo "encode $input: exit code $code, and $(cat printed complaint)"
+    exit 1
+  fi
+done
+
+# Piped bytes may wait in /tmp, but that doesn't stop a link there from being followed.
+links=$(mktemp -d /tmp/armor.XXXXXX)
+trap 'rm -r "$links"' EXIT
+ln -s /proc "$links/away"
+code=0
+"$PROGRAM" decode "$links/away/version" 2> complaint || code=$?
+test "$code $(cat complaint)" = '1 armor: no block was found'
