@@ -76,6 +76,13 @@ fn Encode.name_for(self, input: cli.FileOrDash) -> List<u8> {
 }
 
 fn print_block(input: cli.FileOrDash, options: Encode) -> u8 {
+  // Apart from copying standard input, encoding only reads files.
+  claim never uses files except [files.read, piped.copy_stdin]
+
+  // No line is printed for a pipe until it's been copied.
+  claim before io.with_stdout(_) { (io.open returned _) or (piped.copy_stdin returned _) }
+  claim never uses Stdout except [io.with_stdout]
+
   sending = options.sending()
   file = if input.path() is some(path) { io.open(path) } else { piped.copy_stdin() }
   io.with_stdout(add => encode.encode(file, options.name_for(input), sending, add))
