@@ -80,3 +80,90 @@ README.md or NOTES.md names all but the last. I saw each, and each could hurt a 
 - **A pipe whose writer failed is encoded as if it had finished,** and is then decoded as whole.
 - **Ctrl-C or a kill while `decode` is saving leaves part of the file,** hidden, as
   `.NAME.….saving~`. I saw one of 58 MB. Decoding the same block there again removed it.
+
+## 2027-01-06, of 1d73f87: a second review of the same code
+Five more bugs, numbered on from those above. In each, sections are lost from lines that were cut,
+though none of the exceptions in NOTES.md applies. Nothing that I tried gave a wrong file, a
+replaced file or a panic.
+
+These were tried on the built program, and worked apart from what's listed below:
+- Some 150 chosen edits, such as two rounds of quoting, prefixes that vary or are at their longest,
+  names outside ASCII, UTF-16, CR line ends, page headers, and chat with several speakers.
+- A 4.4 GB file, mended at the 4 GiB mark and past it.
+- 80,001 messages in one run, a folder of 200,000 files, and 80 MB of source code and binary data
+  around a block.
+- Every Unicode character in a name, and different files that share a name of 255 bytes.
+- Decoding from a terminal, a named or non-blocking pipe and /dev/stdin, with odd `--into` paths, a
+  umask, a limit on file size, closed streams and a current folder that's been removed.
+- A message that's cut, extended or replaced while it's decoded, and a folder that's moved, removed
+  or given a file of the same name meanwhile.
+
+### Bugs, worst first
+The examples use the same block.txt as above.
+
+**5. A whole block is lost if it's quoted by name, cut, quoted by another name and rewrapped.**
+
+    sed 's/^/Ann> /' block.txt | fold -w 40 | sed 's/^/Bob Ray> /' | fmt | armor decode --into got
+
+- Right: `whole: numbers.txt`, as it is without the first `sed`, or without `fmt`. NOTES.md lets any
+  prefix stand before an uncut line, and allows any rewrap after a prefix that has a mark. No lines
+  were joined before `Bob Ray> ` was added, and no prefix was added after it was moved.
+- Seen: `damaged: numbers.txt: missing sections 1-2723`, and no file. With `fold -w 72` and
+  `fmt -w 200`, it's sections 1-2722.
+- With `12:03 bob: ` for `Bob Ray> `, and `fmt -w 200`, it says `no block was found`.
+- Words before the block do the same to its heading. This loses section 0:
+  `sed '1s/^/Here it is: /' | fold -w 60 | sed 's/^/Bob Ray> /' | fmt -w 200`.
+
+**6. A plain `> ` loses most of a block, if its lines are then cut, given a time and rewrapped.**
+
+    sed 's/^/> /' block.txt | fold -w 40 | sed 's/^/12:03 /' | fmt | armor decode --into got
+
+- Right: `whole: numbers.txt`, as it is without the first `sed`. SPEC.md says that added quote marks
+  never change the recovered bytes. In bug 2 the mark is added last, and here it's added first.
+- Seen: `damaged: block eb86654d: missing sections 0, 309, 494, …`, 1,731 in all, and no file.
+
+**7. A prefix that ends in `}` after a blank loses nearly all of a block, if it's rewrapped.**
+
+    fold -w 60 block.txt | sed 's/^/Ann Lee } /' | fmt | armor decode --into got
+
+- Right: `whole: numbers.txt`, as it is with `Ann Lee > `. NOTES.md only excepts a prefix whose
+  letters touch the `}`. Unlike bug 4, this takes just one round of quoting.
+- Seen: `damaged: numbers.txt: missing sections 1-2722`, and no file.
+
+**8. A prefix whose letters change between a line's pieces can lose it, with no rewrap at all.**
+
+    fold -w 30 block.txt | sed '1,5s/^/[11:59 AM] Ann Lee: /; 6,$s/^/[12:00 PM] Ann Lee: /' |
+      armor decode --into got
+
+- Right: `whole: numbers.txt`, as it is when the time goes from 11:58 to 11:59. NOTES.md says that a
+  prefix is dropped if it starts the lines, and only excepts varying letters after a later wrap.
+- Seen: `damaged: numbers.txt: missing section 1`, and no file.
+- Line numbers in hex lose 1,190 sections, and in decimal none:
+  `fold -w 30 | awk '{printf "%x %s\n", NR, $0}'`.
+
+**9. A one-word reply loses a cut line, if the two speakers' names differ only in their digits.**
+
+    fold -w 60 block.txt | sed 's/^/<guest12> /' | sed '/{1,/a <guest34> thanks' |
+      armor decode --into got
+
+- Right: `whole: numbers.txt`, as it is with `<bob> thanks`. NOTES.md only excepts a one-word reply
+  that has the block's own prefix, and this has someone else's.
+- Seen: `damaged: numbers.txt: missing section 1`, and no file. It's the same if speakers are shown
+  by phone number, as `+44 7700 900123: ` and `+44 7700 900456: ok`.
+
+### Gaps for the owner to decide
+I saw each of these. NOTES.md touches on the last two, and no page names the others.
+- **A long list of gaps can't be given to `--only`,** though README.md says to do that. A 20 MB file
+  that lost one line in 25 had a list of 156 KB, and the shell said `Argument list too long`. It has
+  to be split over several runs.
+- **A second `--only` silently replaces the first.** `--only 1 --only 2` prints just section 2, and
+  exits with 0.
+- **The list for a block with no heading is refused by `--only`.** The user has to turn
+  `and any after 2723` into `2723-`.
+- **One message that can't be read stops everything.** With a folder or a mistyped name among the
+  messages, `decode` exits with 2 and saves nothing, not even blocks that it has read whole.
+- **Lines that are resent under another name don't join their block.** Resending with
+  `armor encode - --only 2 < numbers.txt`, with no `--name`, gives two damaged blocks and no hint why.
+- **What mail and chat software puts at the end of a cut line can lose it.** Quoted-printable's
+  `=20` lost 2,718 sections, in `sed 's/^/> > > /' | fold -w 60 | sed 's/$/ /' | python3 -m quopri`.
+  After `fold -w 60`, the `\n` of a JSON export lost the heading.
