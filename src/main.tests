@@ -631,3 +631,31 @@ test "pipes that are open at once stay apart, and a kill leaves no file behind" 
     expect file_paths() == ["docs/note.txt"]
   })
 }
+
+// The message has the block of numbers.txt, which is the output of `seq 100`.
+fn expect_numbers_from(message: Str) {
+  expect decode_text(message) == CommandResult { stdout: "whole: numbers.txt\n" }
+  expect read_file("out/numbers.txt") == List.filled_by(100, i => "{i + 1}\n").join("")
+}
+
+test "lines may be quoted, cut, given a time and rewrapped" with scenarios {
+  message = joined([
+    `12:03 > {0,97JiBud100000000nZENTWlxxaPjRoDzc5u 12:03`,
+    `12oXVIg9NjObsJ7LvT?PrHl} 12:03 > {1,97JiBU4ablpU2MdaBdpw2Mjac0pX2M4t2M4`,
+    `12:03 T2M4u2M4U2M4v2M4V2M4w2M5iMn0?} 12:03`,
+    `> {2,97JiBUjabElabEnabM0abM4abM8abMbabMd`,
+    `12:03 abMfabMhabMjabMlabMnabU1GoBtR} 12:03`,
+    `> {3,97JiBtpUbdpUblpUbtpUB0pUBdpUBlpUBtp`,
+    `12:03 Uc0pUcdpvb0pvbdpvblpvbtqMzDS4} 12:03`,
+    `> {4,97JiBUdv2MdV2Mdw2MdW2Mdx2MdX2Mft2Mf`,
+    `12:03 T2Mfu2MfU2Mfv2MfV2Mfw2MgZhoPH} 12:03`,
+    `> {5,97JiBUjaBElaBEnaBM0aBM4aBM8aBMbaBMd`,
+    `12:03 aBMfaBMhaBMjaBMlaBMnaBU1IVSsV} 12:03`,
+    `> {6,97JiBtpWbdpWblpWbtpWB0pWBdpWBlpWBtp`,
+    `12:03 Wc0pWcdpxb0pxbdpxblpxbtpAl5fn} 12:03 >`,
+    `{7,97JiBUlv2MlV2Mlw2MlW2Mlx2MlX2Mnt2Mn 12:03`,
+    `T2Mnu2MnU2Mnv2MnV2Mnw2MN30Ocl} 12:03 > {8,97JiBUjacElacEnabE0t2q2VaIf}`,
+  ])
+
+  with_tool(() => expect_numbers_from(message))
+}
