@@ -1,7 +1,7 @@
 import random
 import sim
 import system { FakeDisk }
-import ./mail { Glued, Quote, Width, fold, quote, refill }
+import ./mail { Glued, Quote, QuoteMark, Width, fold, quote, refill }
 import ./report
 
 with Fs, Disk, FileInfo, FileControl = FakeDisk.new()
@@ -166,6 +166,8 @@ table Signed | prefix: Str {
   chat       | "[12:N] <ann> "
   log        | "2027-01-06T09:N:00Z\tann\t"
   numbered   | "N: "
+  time       | "12:N "
+  date       | "2027-01-06 12:03:N "
 }
 
 type Rewrap = fold(Width) | refill(Width) | join | join_with_spaces | windows
@@ -191,6 +193,17 @@ test "no change of line breaks matters to spare lines either" (
   spare_lines = random_block(seed, :with_spares(5)).lines()[6..].join("\n")
   expect report_on(rewrapped(spare_lines, width, style, rewraps), Int(chunk_size) + 1)
     == "whole: f: rebuilt sections 1-5"
+}
+
+test "a quote mark loses nothing if it's added before the other edits" (
+  seed: u32,
+  mark: QuoteMark,
+  width: Width,
+  style: Signed,
+  rewraps: List<Rewrap>,
+) {
+  expect report_on(rewrapped(quote(random_block(seed), mark.text), width, style, rewraps))
+    == "whole: f"
 }
 
 // Cuts the lines, gives each piece a prefix, and then changes the line breaks again.

@@ -38,6 +38,17 @@ pub table Quote | prefix: Str {
   question      | "? "
 }
 
+// These have no symbols, and some are also found in a prefix that has.
+pub table QuoteMark | text: Str {
+  angle             | "> "
+  tight             | ">"
+  nested            | "> > > "
+  bar               | " | "
+  colon             | ": "
+  dash              | "--\t"
+  unicode           | "» "
+}
+
 // These touch the data, if they're the first to be added.
 pub table Glued | prefix: Str {
   letter        | "X"
