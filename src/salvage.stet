@@ -4,6 +4,7 @@
 
 must not panic
 
+import ./allowance { Allowance }
 import ./alphabet { symbol_set }
 import ./byte_class { Class, class_of }
 import ./prefix { LineSymbols, Spelling }
@@ -25,6 +26,7 @@ pub type Salvage {
   sifted: Buffer,
   echoes: Echoes,
   draft: Draft,
+  allowance: Allowance,
   has_section: Bool = false,
 }
 
@@ -32,7 +34,13 @@ pub type Salvage {
 type Echoes = [u8; max_text]
 
 pub fn Salvage.new() -> Salvage {
-  Salvage { recent: Buffer.new(), sifted: Buffer.new(), echoes: [0; max_text], draft: Draft.new() }
+  Salvage {
+    recent: Buffer.new(),
+    sifted: Buffer.new(),
+    echoes: [0; max_text],
+    draft: Draft.new(),
+    allowance: Allowance.new(),
+  }
 }
 
 // Takes text in which the scanner found nothing. Reads as far as its first closing brace, or else
@@ -44,6 +52,7 @@ pub fn Salvage.read(edit self, text: [u8]) -> Size {
 
   at = text.find_or_end(closer)
   @recent.add(text[..at])
+  @allowance.earn(at)
   @has_section = at < text.size and @search()
   if at == text.size { return at }
   @recent.clear()
@@ -71,9 +80,12 @@ fn Salvage.search(edit self) -> Bool {
   // A prefix's marks tell it from data, but more may have been added since it was wrapped.
   with_prefix = recent[max(opener_at - max_lead, 0)..]
   @sifted.sift(with_prefix, class => class is :symbol | :mark | :open)
-  if close_without_echoes(@sifted.text(), edit @echoes, edit @draft) { return true }
+  if close_without_echoes(@sifted.text(), edit @echoes, edit @draft, edit @allowance) {
+    return true
+  }
+
   @sifted.sift(with_prefix, class => class is :symbol | :open)
-  close_without_echoes(@sifted.text(), edit @echoes, edit @draft)
+  close_without_echoes(@sifted.text(), edit @echoes, edit @draft, edit @allowance)
 }
 
 // Whatever the prefix is, the section's second line begins with it. So each start of that line is
@@ -97,14 +109,42 @@ fn close_without_line_starts(lines: [u8], edit draft: Draft) -> Bool {
   false
 }
 
-// A later wrap may have left the prefix anywhere in a line, but it still stands right before the
-// section too. So each ending of the text there is tried, and dropped wherever it comes again.
-fn close_without_echoes(text: [u8], edit echoes: Echoes, edit draft: Draft) -> Bool {
+// A later wrap may have left the prefix anywhere in a line, but it still stands before the section
+// too. Only the marks that its line was quoted with before it was cut can come between the two.
+fn close_without_echoes(
+  text: [u8],
+  edit echoes: Echoes,
+  edit draft: Draft,
+  edit allowance: Allowance,
+) -> Bool {
   require text.size <= max_text
 
   (lead, some(inside)) = text.cut_last(opener) else return false
+  for last in reverse 0..lead.size {
+    if close_without_endings(lead[..last + 1], inside, edit echoes, edit draft, edit allowance) {
+      return true
+    }
+
+    if class_of(lead[last]) != :mark or allowance.is_spent() { break }
+  }
+
+  false
+}
+
+// Tries each ending of the lead as the prefix, and drops it wherever it comes again.
+fn close_without_endings(
+  lead: [u8],
+  inside: [u8],
+  edit echoes: Echoes,
+  edit draft: Draft,
+  edit allowance: Allowance,
+) -> Bool {
+  require inside.size <= max_text
+
   for at in 0..inside.size { echoes[at] = shared_ending(lead, inside[..at + 1]) }
+  allowance.spend(inside.size)
   for size in 1..=Int(echoes[..inside.size].max() else 0) {
+    allowance.spend(inside.size)
     draft.rewind(Place.start())
     var done = 0
     for end in size..=inside.size {

@@ -1,0 +1,14 @@
+test "what's spent is earned back by reading, up to the most that can be saved" {
+  var allowance = Allowance.new()
+  allowance.earn(1 << 56)
+  allowance.spend(max_savings - 1)
+  expect not allowance.is_spent()
+  allowance.spend(2)
+  expect allowance.is_spent()
+
+  allowance.earn(1)
+  allowance.spend(work_per_byte - 1)
+  expect not allowance.is_spent()
+  allowance.spend(1)
+  expect allowance.is_spent()
+}
