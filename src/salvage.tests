@@ -1,3 +1,5 @@
+import ./buffer { max_text }
+import ./guesser { max_guess }
 import ./mail { fold, quote }
 import ./section { BlockId }
 
@@ -36,14 +38,4 @@ test "the longest prefix is tried, and the longest text is kept" {
 test "a line may end with either character, or both" {
   text = quote(fold(hello_line(), 5), "X").replace("\n", each("\r", "\r\n", "\n\n"))
   expect salvaged(text) == ["hello"]
-}
-
-test "a buffer has the latest bytes" (sizes: List<u16>) {
-  var buffer = Buffer.new(), all = List<u8>()
-  for size in sizes.first_items(6) {
-    text = List.filled_by(Int(size) % (2 * max_text), i => u8((all.size + i) % 251))
-    buffer.add(text)
-    all.extend(text)
-    expect buffer.text() == all.last_items(max_text)
-  }
 }

@@ -1,0 +1,129 @@
+// Finds the prefix that hides a section. The scanner has to settle on one as the text goes by. Here
+// all of the section's text is at hand, so many can be tried, until the CRC is right without one.
+
+must not panic
+
+import ./allowance { Allowance }
+import ./alphabet { symbol_set }
+import ./buffer { Buffer, max_text }
+import ./byte_class { class_of }
+import ./prefix { LineSymbols, Spelling }
+import ./section { Draft, Place, opener }
+
+// No longer prefix is tried, which limits the work that a section can cause.
+pub const max_guess = 64
+
+// `sifted` has the bytes of the text that a guess needs.
+pub type Guesser { sifted: Buffer, echoes: Echoes, pub readonly draft: Draft }
+
+// For each byte of a section, how much of the text before the section is repeated up to there.
+type Echoes = [u8; max_text]
+
+pub fn Guesser.new() -> Guesser {
+  Guesser { sifted: Buffer.new(), echoes: [0; max_text], draft: Draft.new() }
+}
+
+// Takes the text up to a closing brace, and returns whether it ends with a section, which is then
+// in the draft.
+pub fn Guesser.close(edit self, text: [u8], edit allowance: Allowance) -> Bool {
+  require text.size <= max_text
+
+  (_, some(inside)) = text.cut_last(opener) else return false
+  @sifted.sift(inside, class => class is :symbol | :line_end)
+  if @close_without_line_starts() { return true }
+
+  // A prefix's marks tell it from data, but more may have been added since it was wrapped.
+  @sifted.sift(text, class => class is :symbol | :mark | :open)
+  if @close_without_echoes(edit allowance) { return true }
+  @sifted.sift(text, class => class is :symbol | :open)
+  @close_without_echoes(edit allowance)
+}
+
+// Whatever the prefix is, the section's second line begins with it. So each start of that line is
+// tried as the prefix of all the later lines.
+fn Guesser.close_without_line_starts(edit self) -> Bool {
+  (first, some(later)) = @sifted.text().cut('\n') else return false
+  var guess = LineSymbols.new(), spelling = Spelling.new()
+  for symbol in later.trim_start().cut('\n').0.first_items(max_guess) {
+    guess.add([symbol])
+    spelling.learn(guess)
+    @draft.rewind(Place.start())
+    @draft.add(first)
+    for line in later.split('\n') {
+      spelling.begin_line()
+      @draft.add(line[(spelling.end_in(line) else 0)..])
+    }
+
+    if @draft.close() { return true }
+  }
+
+  false
+}
+
+// A later wrap may have left the prefix anywhere in a line, but it still stands before the section
+// too. Only the marks that its line was quoted with before it was cut can come between the two.
+fn Guesser.close_without_echoes(edit self, edit allowance: Allowance) -> Bool {
+  (lead, some(inside)) = @sifted.text().cut_last(opener) else return false
+  for last in reverse 0..lead.size {
+    for at in 0..inside.size {
+      @echoes[at] = shared_ending(lead[..last + 1], inside[..at + 1])
+    }
+
+    if close_without_endings(inside, @echoes[..inside.size], edit @draft, edit allowance) {
+      return true
+    }
+
+    if class_of(lead[last]) != :mark or allowance.is_spent() { break }
+  }
+
+  false
+}
+
+// Tries each ending of the text before the section as the prefix, and drops it wherever it comes
+// again.
+fn close_without_endings(
+  inside: [u8],
+  echoes: [u8],
+  edit draft: Draft,
+  edit allowance: Allowance,
+) -> Bool {
+  require echoes.size == inside.size
+
+  allowance.spend(inside.size)
+  for size in 1..=Int(echoes.max() else 0) {
+    allowance.spend(inside.size)
+    draft.rewind(Place.start())
+    var done = 0
+    for end in size..=inside.size {
+      if echoes[end - 1] < size or end - size < done { continue }
+      add_symbols(inside[done..end - size], edit draft)
+      done = end
+    }
+
+    add_symbols(inside[done..], edit draft)
+    if draft.close() { return true }
+  }
+
+  false
+}
+
+// Counts the bytes that both texts end with, up to the longest guess. Any digit matches any other,
+// since times and line numbers vary from line to line.
+fn shared_ending(a: [u8], b: [u8]) -> u8 {
+  most = min(min(a.size, b.size), max_guess)
+  for size in 0..most {
+    (x, y) = (a[a.size - 1 - size], b[b.size - 1 - size])
+    if x != y and not (x.is_digit() and y.is_digit()) { return u8(size) }
+  }
+
+  u8(most)
+}
+
+fn add_symbols(text: [u8], edit draft: Draft) {
+  var at = 0
+  while at < text.size {
+    end = text.skip(at, symbol_set)
+    if end > at { draft.add(text[at..end]) }
+    at = end + 1
+  }
+}
