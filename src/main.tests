@@ -659,3 +659,27 @@ test "lines may be quoted, cut, given a time and rewrapped" with scenarios {
 
   with_tool(() => expect_numbers_from(message))
 }
+
+test "lines whose date and time were rewrapped may be quoted" with scenarios {
+  message = joined([
+    `> 2027-01-06 12:03:44 {0,97JiBud100000000nZENTWlxxaPjRoDzc5u12`,
+    `> 2027-01-06 12:03:44 oXVIg9NjObsJ7LvT?PrHl} 2027-01-06`,
+    `> 12:03:44 {1,97JiBU4ablpU2MdaBdpw2Mjac0pX2M4t2M4T2 2027-01-06`,
+    `> 12:03:44 M4u2M4U2M4v2M4V2M4w2M5iMn0?} 2027-01-06 12:03:44`,
+    `> {2,97JiBUjabElabEnabM0abM4abM8abMbabMdab 2027-01-06`,
+    `> 12:03:44 MfabMhabMjabMlabMnabU1GoBtR} 2027-01-06 12:03:44`,
+    `> {3,97JiBtpUbdpUblpUbtpUB0pUBdpUBlpUBtpUc 2027-01-06`,
+    `> 12:03:44 0pUcdpvb0pvbdpvblpvbtqMzDS4} 2027-01-06 12:03:44`,
+    `> {4,97JiBUdv2MdV2Mdw2MdW2Mdx2MdX2Mft2MfT2 2027-01-06`,
+    `> 12:03:44 Mfu2MfU2Mfv2MfV2Mfw2MgZhoPH} 2027-01-06 12:03:44`,
+    `> {5,97JiBUjaBElaBEnaBM0aBM4aBM8aBMbaBMdaB 2027-01-06`,
+    `> 12:03:44 MfaBMhaBMjaBMlaBMnaBU1IVSsV} 2027-01-06 12:03:44`,
+    `> {6,97JiBtpWbdpWblpWbtpWB0pWBdpWBlpWBtpWc 2027-01-06`,
+    `> 12:03:44 0pWcdpxb0pxbdpxblpxbtpAl5fn} 2027-01-06 12:03:44`,
+    `> {7,97JiBUlv2MlV2Mlw2MlW2Mlx2MlX2Mnt2MnT2 2027-01-06`,
+    `> 12:03:44 Mnu2MnU2Mnv2MnV2Mnw2MN30Ocl} 2027-01-06 12:03:44`,
+    `> {8,97JiBUjacElacEnabE0t2q2VaIf}`,
+  ])
+
+  with_tool(() => expect_numbers_from(message))
+}

@@ -49,6 +49,19 @@ is_damaged "sed '/^{3,/d; /^{7,/,/^{9,/d'" 'missing sections 3, 7-9'
 is_damaged 'head -n 102' 'missing sections 101-125'
 is_damaged "sed 's/^{50,/&x/'" 'missing section 50'
 
+# A quote mark loses nothing from a longer block, whose data often looks like a short prefix.
+seq 20000 > numbers.txt
+for edit in "fold -w 40 | sed 's/^/2027-01-06 12:03:44 /' | fmt | sed 's/^/> /'" \
+  "fold -w 60 | sed 's/^/Bo> /' | tr -d '\n' | fold -w 50 | sed 's/^/> /'"; do
+  rm -rf out
+  "$PROGRAM" encode numbers.txt | sh -c "$edit" | "$PROGRAM" decode --into out > report || true
+  if [ "$(cat report)" != 'whole: numbers.txt' ]; then
+    echo "after $edit: $(cut -c -200 report)"
+    exit 1
+  fi
+  cmp numbers.txt out/numbers.txt
+done
+
 # The lines that a report lists are resent, and mend the block.
 rm -rf out
 sed '/^{3,/d; /^{7,/,/^{9,/d' block > message
