@@ -206,6 +206,33 @@ test "a quote mark loses nothing if it's added before the other edits" (
     == "whole: f"
 }
 
+test "a quote mark loses nothing if it's added after the other edits, or both before and after" (
+  seed: u32,
+  before: QuoteMark?,
+  width: Width,
+  style: Signed,
+  rewraps: List<Rewrap>,
+  after: QuoteMark,
+  chunk_size: u8,
+) {
+  text = rewrapped(quote(random_block(seed), before?.text else ""), width, style, rewraps)
+  expect report_on(quote(text, after.text), Int(chunk_size) + 1) == "whole: f"
+}
+
+test "a quote mark that the prefix lacks loses nothing if it's added between two wraps" (
+  seed: u32,
+  width: Width,
+  style: Signed,
+  rewraps: List<Rewrap>,
+  mark: QuoteMark,
+  last_width: Width,
+) {
+  is_shared = mark.text.bytes.any(byte => not byte.is_space() and style.prefix.bytes.has(byte))
+  text = rewrapped(random_block(seed), width, style, rewraps)
+  quoted = quote(text, if is_shared { "# " } else { mark.text })
+  expect report_on(fold(refill(quoted, 75), last_width)) == "whole: f"
+}
+
 // Cuts the lines, gives each piece a prefix, and then changes the line breaks again.
 fn rewrapped(lines: Str, width: Width, style: Signed, rewraps: [Rewrap]) -> Text {
   var text = ""
