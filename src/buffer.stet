@@ -4,7 +4,11 @@ must not panic
 
 import ./byte_class { Class, class_of }
 
-pub const max_text = 16 * 1024
+// A prefix is looked for in this many bytes before a section, counting blanks and line breaks.
+pub const max_lead = 2 * 1024
+
+// There's room for those, and for 16 KiB between the section's braces.
+pub const max_text = max_lead + 16 * 1024
 
 pub type Buffer { bytes: [u8; max_text], size: Int = 0 } where 0 <= size <= max_text
 
@@ -23,15 +27,17 @@ pub fn Buffer.add(edit self, text: [u8]) {
   @size = kept + added.size
 }
 
-// Replaces the contents with the bytes of these classes. Every line end becomes a line feed.
-pub fn Buffer.sift(edit self, text: [u8], is_wanted: fn(Class) -> Bool) {
+// Replaces the contents with the bytes that are wanted. Every line end becomes a line feed, and the
+// quote is left out wherever it follows one.
+pub fn Buffer.sift(edit self, text: [u8], quote: [u8], is_wanted: fn(u8, Class) -> Bool) {
   require text.size <= max_text
 
-  var size = 0
-  for byte in text {
+  var size = 0, quote_end = 0
+  for at, byte in text {
     class = class_of(byte)
     @bytes[size] = if class == :line_end { '\n' } else { byte }
-    if is_wanted(class) { size += 1 }
+    if at >= quote_end and is_wanted(byte, class) { size += 1 }
+    if class == :line_end and text[at + 1..].starts_with(quote) { quote_end = at + 1 + quote.size }
   }
 
   @size = size

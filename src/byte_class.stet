@@ -30,3 +30,8 @@ pub fn class_of(byte: u8) -> Class {
 
   classes[byte]
 }
+
+// Returns the last line of the text, unless it has only one.
+pub fn last_line(text: [u8]) -> [u8]? {
+  text[(try text.find_last_where(byte => class_of(byte) == :line_end)) + 1..]
+}

@@ -216,7 +216,7 @@ test "a quote mark loses nothing if it's added after the other edits, or both be
   chunk_size: u8,
 ) {
   text = rewrapped(quote(random_block(seed), before?.text else ""), width, style, rewraps)
-  expect report_on(quote(text, after.text), Int(chunk_size) + 1) == "whole: f"
+  expect_whole_unless_too_long(quote(text, after.text), Int(chunk_size) + 1)
 }
 
 test "a quote mark that the prefix lacks loses nothing if it's added between two wraps" (
@@ -230,7 +230,14 @@ test "a quote mark that the prefix lacks loses nothing if it's added between two
   is_shared = mark.text.bytes.any(byte => not byte.is_space() and style.prefix.bytes.has(byte))
   text = rewrapped(random_block(seed), width, style, rewraps)
   quoted = quote(text, if is_shared { "# " } else { mark.text })
-  expect report_on(fold(refill(quoted, 75), last_width)) == "whole: f"
+  expect_whole_unless_too_long(fold(refill(quoted, 75), last_width))
+}
+
+// The narrowest cuts can pass the limit of 16 KiB for a section's text, and then it may be lost.
+fn expect_whole_unless_too_long(text: Str, chunk_size: Int = 4096) {
+  report = report_on(text, chunk_size)
+  is_too_long = text.split('{').any(section => section.cut_last('}').0.size > 16 * 1024)
+  expect report == "whole: f" or is_too_long
 }
 
 // Cuts the lines, gives each piece a prefix, and then changes the line breaks again.

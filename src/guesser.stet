@@ -6,7 +6,7 @@ must not panic
 import ./allowance { Allowance }
 import ./alphabet { symbol_set }
 import ./buffer { Buffer, max_text }
-import ./byte_class { class_of }
+import ./byte_class { class_of, last_line }
 import ./prefix { LineSymbols, Spelling }
 import ./section { Draft, Place, opener }
 
@@ -14,10 +14,16 @@ import ./section { Draft, Place, opener }
 pub const max_guess = 64
 
 // `sifted` has the bytes of the text that a guess needs.
-pub type Guesser { sifted: Buffer, echoes: Echoes, pub readonly draft: Draft }
+pub type Guesser { sifted: Buffer, echoes: Echoes, longest_echo: u8 = 0, pub readonly draft: Draft }
 
 // For each byte of a section, how much of the text before the section is repeated up to there.
 type Echoes = [u8; max_text]
+
+// The marks that count when text is compared with the prefix.
+type Marks =
+  | all_but(quote: [u8])  // all of them, apart from this quote at the start of a line
+  | only(u8)
+  | ignored
 
 pub fn Guesser.new() -> Guesser {
   Guesser { sifted: Buffer.new(), echoes: [0; max_text], draft: Draft.new() }
@@ -28,15 +34,52 @@ pub fn Guesser.new() -> Guesser {
 pub fn Guesser.close(edit self, text: [u8], edit allowance: Allowance) -> Bool {
   require text.size <= max_text
 
-  (_, some(inside)) = text.cut_last(opener) else return false
-  @sifted.sift(inside, class => class is :symbol | :line_end)
+  (lead, some(inside)) = text.cut_last(opener) else return false
+  @sifted.sift(inside, [], (_, class) => class is :symbol | :line_end)
   if @close_without_line_starts() { return true }
 
   // A prefix's marks tell it from data, but more may have been added since it was wrapped.
-  @sifted.sift(text, class => class is :symbol | :mark | :open)
-  if @close_without_echoes(edit allowance) { return true }
-  @sifted.sift(text, class => class is :symbol | :open)
-  @close_without_echoes(edit allowance)
+  near = text[start_of_last_symbols(lead, max_guess)..]
+  if @close_without_echoes(near, :all_but([]), edit allowance) { return true }
+  if @close_without_echoes(near, :ignored, edit allowance) { return true }
+
+  // No prefix has more symbols than were found again just now.
+  if @longest_echo == 0 { return false }
+  start = start_of_last_symbols(lead, @longest_echo)
+
+  // If marks were added last, they start every line, and can be taken off again.
+  line = last_line(text) else []
+  for at, byte in line[..line.find_in_or_end(symbol_set)] {
+    if allowance.is_spent() { return false }
+    if class_of(byte) != :mark { continue }
+    if @close_without_echoes(text[start..], :all_but(line[..at + 1]), edit allowance) {
+      return true
+    }
+  }
+
+  // If they've been wrapped too, the prefix can still be told by a mark that only it has.
+  var is_tried = [false; 256]
+  for byte in lead[start..] {
+    if allowance.is_spent() { return false }
+    if class_of(byte) != :mark or replace(edit is_tried[byte], true) { continue }
+    if @close_without_echoes(text[start..], :only(byte), edit allowance) { return true }
+  }
+
+  false
+}
+
+// Returns where the last `count` symbols of the text begin, along with all that stands between them
+// and the symbol before.
+fn start_of_last_symbols(text: [u8], count: Int) -> Size {
+  claim result <= text.size
+
+  var seen = 0
+  for at, byte in reverse text {
+    if symbol_set.has(byte) { seen += 1 }
+    if seen > count { return at + 1 }
+  }
+
+  0
 }
 
 // Whatever the prefix is, the section's second line begins with it. So each start of that line is
@@ -62,13 +105,29 @@ fn Guesser.close_without_line_starts(edit self) -> Bool {
 
 // A later wrap may have left the prefix anywhere in a line, but it still stands before the section
 // too. Only the marks that its line was quoted with before it was cut can come between the two.
-fn Guesser.close_without_echoes(edit self, edit allowance: Allowance) -> Bool {
+fn Guesser.close_without_echoes(
+  edit self,
+  text: [u8],
+  marks: Marks,
+  edit allowance: Allowance,
+) -> Bool {
+  require text.size <= max_text
+
+  allowance.spend(text.size)
+  match marks {
+    :all_but(quote) => @sifted.sift(text, quote, (_, class) => class is :symbol | :mark | :open)
+    :only(mark) => @sifted.sift(text, [], (byte, class) => class is :symbol | :open or byte == mark)
+    :ignored => @sifted.sift(text, [], (_, class) => class is :symbol | :open)
+  }
+
+  @longest_echo = 0
   (lead, some(inside)) = @sifted.text().cut_last(opener) else return false
   for last in reverse 0..lead.size {
     for at in 0..inside.size {
       @echoes[at] = shared_ending(lead[..last + 1], inside[..at + 1])
     }
 
+    @longest_echo = @echoes[..inside.size].max() else 0
     if close_without_endings(inside, @echoes[..inside.size], edit @draft, edit allowance) {
       return true
     }

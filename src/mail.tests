@@ -1,8 +1,12 @@
 // What mail and chat programs do to a text, for the tests of other files.
 
-// Cuts each line that's longer than the width, as `fold` does.
+// Cuts each line that's longer than the width, as `fold` does. The bytes of a character that's cut
+// become marks of one byte each, so that the text stays the same size however often it's cut.
 pub fn fold(text: Str, width: Int) -> Text {
-  text.lines().flat_map(line => line.bytes.chunks(width).map(part => part.utf8_lossy())).join("\n")
+  text.lines()
+    .flat_map(line => line.bytes.chunks(width).map(part => part.utf8_lossy()))
+    .join("\n")
+    .replace("\u{fffd}", "~")
 }
 
 // Fills lines with whole words, and takes no notice of quote marks.

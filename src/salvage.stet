@@ -4,12 +4,9 @@
 must not panic
 
 import ./allowance { Allowance }
-import ./buffer { Buffer }
+import ./buffer { Buffer, max_lead }
 import ./guesser { Guesser }
 import ./section { Section, closer, opener }
-
-// A prefix is looked for in this many bytes before a section, counting blanks and line breaks.
-const max_lead = 512
 
 // `recent` is the text since the last closing brace.
 pub type Salvage {
