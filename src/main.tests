@@ -683,3 +683,46 @@ test "lines whose date and time were rewrapped may be quoted" with scenarios {
 
   with_tool(() => expect_numbers_from(message))
 }
+
+test "lines whose name was rewrapped may be quoted with a closing brace" with scenarios {
+  message = joined([
+    `} Ann Lee> {0,97JiBud100000000nZENTWlxxaPjRoDzc5u12 Ann Lee>`,
+    `} oXVIg9NjObsJ7LvT?PrHl} Ann Lee> {1,97JiBU4ablpU2MdaBdpw2Mjac0pX2M4t2M4T2`,
+    `} Ann Lee> M4u2M4U2M4v2M4V2M4w2M5iMn0?} Ann Lee>`,
+    `} {2,97JiBUjabElabEnabM0abM4abM8abMbabMdab Ann`,
+    `} Lee> MfabMhabMjabMlabMnabU1GoBtR} Ann Lee>`,
+    `} {3,97JiBtpUbdpUblpUbtpUB0pUBdpUBlpUBtpUc Ann`,
+    `} Lee> 0pUcdpvb0pvbdpvblpvbtqMzDS4} Ann Lee>`,
+    `} {4,97JiBUdv2MdV2Mdw2MdW2Mdx2MdX2Mft2MfT2 Ann`,
+    `} Lee> Mfu2MfU2Mfv2MfV2Mfw2MgZhoPH} Ann Lee>`,
+    `} {5,97JiBUjaBElaBEnaBM0aBM4aBM8aBMbaBMdaB Ann`,
+    `} Lee> MfaBMhaBMjaBMlaBMnaBU1IVSsV} Ann Lee>`,
+    `} {6,97JiBtpWbdpWblpWbtpWB0pWBdpWBlpWBtpWc Ann`,
+    `} Lee> 0pWcdpxb0pxbdpxblpxbtpAl5fn} Ann Lee>`,
+    `} {7,97JiBUlv2MlV2Mlw2MlW2Mlx2MlX2Mnt2MnT2 Ann Lee>`,
+    `} Mnu2MnU2Mnv2MnV2Mnw2MN30Ocl} Ann Lee> {8,97JiBUjacElacEnabE0t2q2VaIf}`,
+  ])
+
+  with_tool(() => expect_numbers_from(message))
+}
+
+test "sections that are lost from lines quoted with a closing brace are listed" with scenarios {
+  message = joined([
+    `} Ann Lee> {0,97JiBud100000000nZENTWlxxaPjRoDzc5u12 Ann Lee>`,
+    `} oXVIg9NjObsJ7LvT?PrHl} Ann Lee> {1,97JiBU4ablpU2MdaBdpw2Mjac0pX2M4t2M4T2`,
+    `} Ann Lee> M4u2M4U2M4v2M4V2M4w2M5iMn0?} Ann Lee>`,
+    `} {2,97JiBUjabElabEnabM0abM4abM8abMbabMdab Ann`,
+    `} Lee> MfabMhabMjabMlabMnabU1GoBtR} Ann Lee>`,
+    `} {5,97JiBUjaBElaBEnaBM0aBM4aBM8aBMbaBMdaB Ann`,
+    `} Lee> MfaBMhaBMjaBMlaBMnaBU1IVSsV} Ann Lee>`,
+    `} {6,97JiBtpWbdpWblpWbtpWB0pWBdpWBlpWBtpWc Ann`,
+    `} Lee> 0pWcdpxb0pxbdpxblpxbtpAl5fn} Ann Lee>`,
+    `} {7,97JiBUlv2MlV2Mlw2MlW2Mlx2MlX2Mnt2MnT2 Ann Lee>`,
+    `} Mnu2MnU2Mnv2MnV2Mnw2MN30Ocl} Ann Lee> {8,97JiBUjacElacEnabE0t2q2VaIf}`,
+  ])
+
+  with_tool(() => {
+    expect decode_text(message) == damaged("numbers.txt: missing sections 3-4")
+    expect read_file("out/numbers.txt") is none
+  })
+}

@@ -43,6 +43,7 @@ survives "fold -w 30 | sed 's/\$/=/; s/^/Ann> /' | fmt -w 70 | sed 's/^/Bo> /'"
 survives "fold -w 40 | sed 's/^/Ann Lee> /' | fmt | sed 's/^/> /'"
 survives "fold -w 40 | sed 's/^/Ann> /' | tr -d '\n' | fold -w 70"
 survives "sed 's/^/> /' | fold -w 40 | sed 's/^/12:03 /' | fmt"
+survives "fold -w 40 | sed 's/^/Ann Lee> /' | fmt | sed 's/^/} /'"
 survives "sed 's/\$/\r/' | sort -r"
 survives "sed 'a Nice one'"
 is_damaged "sed '/^{3,/d; /^{7,/,/^{9,/d'" 'missing sections 3, 7-9'
