@@ -51,6 +51,8 @@ pub table QuoteMark | text: Str {
   colon             | ": "
   dash              | "--\t"
   unicode           | "» "
+  brace             | "} "
+  braces            | "}} > "
 }
 
 // These touch the data, if they're the first to be added.
