@@ -9,7 +9,7 @@ const work_per_byte = 512
 // What it starts with, and the most that it can save up for a hard section.
 const max_savings = 1 << 30
 
-pub type Allowance { left: Int = max_savings } where 0 <= left <= max_savings
+pub type Allowance { left: Int = max_savings } where -max_savings <= left <= max_savings
 
 pub fn Allowance.new() -> Allowance { Allowance {} }
 
@@ -17,7 +17,7 @@ pub fn Allowance.earn(edit self, bytes_read: Size) {
   @left = min(@left + min(bytes_read, max_savings) * work_per_byte, max_savings)
 }
 
-// A guess that has begun is finished, even if that takes more than is left.
-pub fn Allowance.spend(edit self, work: Size) { @left = max(@left - work, 0) }
+// A guess that has begun is finished, even if that leaves a debt.
+pub fn Allowance.spend(edit self, work: Size) { @left = max(@left - work, -max_savings) }
 
-pub fn Allowance.is_spent(self) -> Bool { @left == 0 }
+pub fn Allowance.is_spent(self) -> Bool { @left <= 0 }

@@ -1,4 +1,4 @@
-test "what's spent is earned back by reading, up to the most that can be saved" {
+test "what's spent or owed is earned back by reading, up to the most that can be saved" {
   var allowance = Allowance.new()
   allowance.earn(1 << 56)
   allowance.spend(max_savings - 1)
@@ -7,7 +7,7 @@ test "what's spent is earned back by reading, up to the most that can be saved" 
   expect allowance.is_spent()
 
   allowance.earn(1)
-  allowance.spend(work_per_byte - 1)
+  allowance.spend(work_per_byte - 2)
   expect not allowance.is_spent()
   allowance.spend(1)
   expect allowance.is_spent()

@@ -10,6 +10,9 @@ pub const max_lead = 2 * 1024
 // There's room for those, and for 16 KiB between the section's braces.
 pub const max_text = max_lead + 16 * 1024
 
+// This much of the text's start and of its end is always kept.
+const end_size = max_text / 3
+
 pub type Buffer { bytes: [u8; max_text], size: Int = 0 } where 0 <= size <= max_text
 
 pub fn Buffer.new() -> Buffer { Buffer { bytes: [0; max_text] } }
@@ -18,13 +21,24 @@ pub fn Buffer.text(self) -> [u8] { @bytes[..@size] }
 
 pub fn Buffer.clear(edit self) { @size = 0 }
 
-// If there's no room, the oldest bytes are dropped.
+// Whenever there's no room, the middle of the text is dropped.
 pub fn Buffer.add(edit self, text: [u8]) {
-  added = text.last_items(max_text)
-  kept = min(@size, max_text - added.size)
-  if kept < @size { @bytes.copy_items(@size - kept, 0, kept) }
-  @bytes[kept..kept + added.size].copy_from(added)
-  @size = kept + added.size
+  for at in 0..text.size by end_size {
+    part = text[at..min(at + end_size, text.size)]
+    if @size + part.size > max_text {
+      @bytes.copy_items(@size - end_size, end_size, end_size)
+      @size = 2 * end_size
+    }
+
+    @bytes[@size..@size + part.size].copy_from(part)
+    @size += part.size
+  }
+}
+
+pub fn Buffer.keep_last(edit self, most: Size) {
+  if most >= @size { return }
+  @bytes.copy_items(@size - most, 0, most)
+  @size = most
 }
 
 // Replaces the contents with the bytes that are wanted. Every line end becomes a line feed, and the

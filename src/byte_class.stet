@@ -31,7 +31,10 @@ pub fn class_of(byte: u8) -> Class {
   classes[byte]
 }
 
-// Returns the last line of the text, unless it has only one.
-pub fn last_line(text: [u8]) -> [u8]? {
-  text[(try text.find_last_where(byte => class_of(byte) == :line_end)) + 1..]
+pub const line_ends = ascii_set_where(byte => class_of(byte) == :line_end)
+
+// Returns the lines before the text's last, and that one, unless it has only one.
+pub fn cut_last_line(text: [u8]) -> ([u8], [u8])? {
+  at = try text.find_last_where(byte => line_ends.has(byte))
+  (text[..at], text[at + 1..])
 }

@@ -228,8 +228,11 @@ test "a quote mark that the prefix lacks loses nothing if it's added between two
   last_width: Width,
 ) {
   is_shared = mark.text.bytes.any(byte => not byte.is_space() and style.prefix.bytes.has(byte))
+
+  // Any closing brace may end the section, and narrow cuts give too many to try them all.
+  is_too_many = mark.text.has('}') and width < 20
   text = rewrapped(random_block(seed), width, style, rewraps)
-  quoted = quote(text, if is_shared { "# " } else { mark.text })
+  quoted = quote(text, if is_shared or is_too_many { "# " } else { mark.text })
   expect_whole_unless_too_long(fold(refill(quoted, 75), last_width))
 }
 

@@ -6,15 +6,15 @@ must not panic
 import ./allowance { Allowance }
 import ./alphabet { symbol_set }
 import ./buffer { Buffer, max_text }
-import ./byte_class { class_of, last_line }
+import ./byte_class { class_of, cut_last_line }
 import ./prefix { LineSymbols, Spelling }
-import ./section { Draft, Place, opener }
+import ./section { Draft, Place, opener, spare_sign }
 
 // No longer prefix is tried, which limits the work that a section can cause.
 pub const max_guess = 64
 
 // `sifted` has the bytes of the text that a guess needs.
-pub type Guesser { sifted: Buffer, echoes: Echoes, longest_echo: u8 = 0, pub readonly draft: Draft }
+pub type Guesser { sifted: Buffer, echoes: Echoes, pub readonly draft: Draft }
 
 // For each byte of a section, how much of the text before the section is repeated up to there.
 type Echoes = [u8; max_text]
@@ -38,17 +38,16 @@ pub fn Guesser.close(edit self, text: [u8], edit allowance: Allowance) -> Bool {
   @sifted.sift(inside, [], (_, class) => class is :symbol | :line_end)
   if @close_without_line_starts() { return true }
 
-  // A prefix's marks tell it from data, but more may have been added since it was wrapped.
   near = text[start_of_last_symbols(lead, max_guess)..]
-  if @close_without_echoes(near, :all_but([]), edit allowance) { return true }
   if @close_without_echoes(near, :ignored, edit allowance) { return true }
 
-  // No prefix has more symbols than were found again just now.
-  if @longest_echo == 0 { return false }
-  start = start_of_last_symbols(lead, @longest_echo)
+  // If the data has the prefix's symbols too, its marks tell the two apart.
+  longest = @longest_useful_echo() else return false
+  start = start_of_last_symbols(lead, longest)
+  if @close_without_echoes(text[start..], :all_but([]), edit allowance) { return true }
 
   // If marks were added last, they start every line, and can be taken off again.
-  line = last_line(text) else []
+  line = if cut_last_line(text) is some((_, last)) { last } else { [] }
   for at, byte in line[..line.find_in_or_end(symbol_set)] {
     if allowance.is_spent() { return false }
     if class_of(byte) != :mark { continue }
@@ -66,6 +65,21 @@ pub fn Guesser.close(edit self, text: [u8], edit allowance: Allowance) -> Bool {
   }
 
   false
+}
+
+// After a try that ignored marks, returns the most symbols that a prefix can have. Returns none if
+// no prefix could leave a number and a comma at the section's start, as in nearly all talk.
+fn Guesser.longest_useful_echo(self) -> u8? {
+  (lead, some(inside)) = @sifted.text().cut_last(opener) else return none
+  if lead.is_empty() { return none }
+  echoes = @echoes[..inside.size]
+  at = try inside.find_where(symbol => not symbol.is_digit() and symbol != spare_sign)
+  var may_begin = inside[at] == ','
+  for distance, echo in echoes[at..] {
+    if echo > distance { may_begin = true }
+  }
+
+  if may_begin and echoes.max() is some(longest) and longest > 0 { longest } else { none }
 }
 
 // Returns where the last `count` symbols of the text begin, along with all that stands between them
@@ -120,14 +134,12 @@ fn Guesser.close_without_echoes(
     :ignored => @sifted.sift(text, [], (_, class) => class is :symbol | :open)
   }
 
-  @longest_echo = 0
   (lead, some(inside)) = @sifted.text().cut_last(opener) else return false
   for last in reverse 0..lead.size {
     for at in 0..inside.size {
       @echoes[at] = shared_ending(lead[..last + 1], inside[..at + 1])
     }
 
-    @longest_echo = @echoes[..inside.size].max() else 0
     if close_without_endings(inside, @echoes[..inside.size], edit @draft, edit allowance) {
       return true
     }

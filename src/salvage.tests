@@ -32,10 +32,21 @@ test "the longest prefix is tried, and the longest text is kept" {
 
   text = quote(pieces, "X").trim_prefix("X").trim_end().trim_suffix("}")
   expect salvaged("{"talk ".repeat(5000)}{text.pad_end(max_text)}}") == ["hello"]
-  expect salvaged("{text.pad_end(max_text + 1)}}") == []
+
+  // Here the section's pieces are spread out, so that none of the text can be spared.
+  narrow = quote(fold(hello_line(), 1), "X").trim_prefix("X").trim_end().trim_suffix("}")
+  spread = narrow.replace("\n", "{" ".repeat(16 * 1024 / narrow.count("\n") - 4)}\n")
+  expect salvaged("{"talk ".repeat(5000)}{spread.pad_end(16 * 1024)}}") == ["hello"]
+  expect salvaged("{spread.replace(" ", "    ")}}") == []
 }
 
 test "a line may end with either character, or both" {
   text = quote(fold(hello_line(), 5), "X").replace("\n", each("\r", "\r\n", "\n\n"))
   expect salvaged(text) == ["hello"]
+}
+
+test "a closing brace may quote the lines, and also stand first on each of them" {
+  moved = quote(fold(hello_line(), 12), "Ann> ").replace("\n", "").trim_suffix("}")
+  text = "}{moved}\n".repeat(3) + "}"
+  expect salvaged(quote(text, each("", "} "))) == ["hello", "hello", "hello"]
 }

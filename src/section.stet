@@ -23,7 +23,7 @@ import ./alphabet { Progress, is_symbol, packing }
 
 pub const opener: u8 = '{'
 pub const closer: u8 = '}'
-const spare_sign: u8 = 's'
+pub const spare_sign: u8 = 's'
 
 // With this many bytes of the file, a line has at most 72 columns until section 100,000.
 pub const full_size = 40
