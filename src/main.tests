@@ -726,3 +726,36 @@ test "sections that are lost from lines quoted with a closing brace are listed" 
     expect read_file("out/numbers.txt") is none
   })
 }
+
+// These are the lines of that block.
+const numbers_lines: List<Text> = [
+  `{0,97JiBud100000000nZENTWlxxaPjRoDzc5u12oXVIg9NjObsJ7LvT?PrHl}`,
+  `{1,97JiBU4ablpU2MdaBdpw2Mjac0pX2M4t2M4T2M4u2M4U2M4v2M4V2M4w2M5iMn0?}`,
+  `{2,97JiBUjabElabEnabM0abM4abM8abMbabMdabMfabMhabMjabMlabMnabU1GoBtR}`,
+  `{3,97JiBtpUbdpUblpUbtpUB0pUBdpUBlpUBtpUc0pUcdpvb0pvbdpvblpvbtqMzDS4}`,
+  `{4,97JiBUdv2MdV2Mdw2MdW2Mdx2MdX2Mft2MfT2Mfu2MfU2Mfv2MfV2Mfw2MgZhoPH}`,
+  `{5,97JiBUjaBElaBEnaBM0aBM4aBM8aBMbaBMdaBMfaBMhaBMjaBMlaBMnaBU1IVSsV}`,
+  `{6,97JiBtpWbdpWblpWbtpWB0pWBdpWBlpWBtpWc0pWcdpxb0pxbdpxblpxbtpAl5fn}`,
+  `{7,97JiBUlv2MlV2Mlw2MlW2Mlx2MlX2Mnt2MnT2Mnu2MnU2Mnv2MnV2Mnw2MN30Ocl}`,
+  `{8,97JiBUjacElacEnabE0t2q2VaIf}`,
+]
+
+test "a signed reply or a long sentence is dropped from a line that was quoted and cut"
+    with scenarios {
+  reply = each(
+    "What is this?\nBob",
+    "I could not open this one on my laptop yesterday, so could you please send it to me once more",
+  )
+  lines = fold(quote(joined(numbers_lines), "> "), 60).lines().map(line => "{line}\n")
+  with_tool(() => expect_numbers_from((lines[..3] + ["{reply}\n"] + lines[3..]).join("")))
+}
+
+test "a reply doesn't stand in for the piece of a line that's lost" with scenarios {
+  reply = "\nWhat is this?\n\nThanks,\nBob\n\n"
+  lines = fold(joined(numbers_lines), 60).lines().map(line => "{line}\n")
+  message = (lines[..5] + [copy reply] + lines[5..11] + [copy reply] + lines[12..]).join("")
+  with_tool(() => {
+    expect decode_text(message) == damaged("numbers.txt: missing section 5")
+    expect read_file("out/numbers.txt") is none
+  })
+}
