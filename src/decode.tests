@@ -262,3 +262,85 @@ fn rewrapped(lines: Str, width: Width, style: Signed, rewraps: [Rewrap]) -> Text
 
   text
 }
+
+// The lines that a reply is made of. Some look just like a piece of a section.
+table Remark | text: Str {
+  question   | "What is this?"
+  signature  | "Bob"
+  thanks     | "Thanks,"
+  letter     | "k"
+  number     | "1,000"
+  blank      | ""
+  dashes     | "-- "
+  address    | "bob@example.com"
+  speaker    | "Bob> no"
+  sentence   | "I could not open this one on my laptop yesterday, so could you send it once more"
+}
+
+fn reply_of(remarks: [Remark]) -> Text { remarks.map(remark => "{remark.text}\n").join("") }
+
+// Puts the reply before one of the text's lines.
+fn with_reply(text: Str, reply: Str, place: Int) -> Text {
+  lines = text.lines().map(line => "{line}\n")
+  at = place % lines.size
+  lines[..at].join("") + reply + lines[at..].join("")
+}
+
+test "any reply is dropped from a cut line, whenever the lines were quoted" (
+  seed: u32,
+  before: QuoteMark?,
+  width: Width,
+  style: Quote?,
+  remarks: List<Remark>,
+  place: u16,
+  after: QuoteMark?,
+  chunk_size: u8,
+) {
+  pieces = fold(quote(random_block(seed), before?.text else ""), width)
+  text = with_reply(quote(pieces, style?.prefix else ""), reply_of(remarks), place)
+  expect report_on(quote(text, after?.text else ""), Int(chunk_size) + 1) == "whole: f"
+}
+
+type WideCut = Width where it >= 20
+
+test "any reply is dropped from lines that were cut again, or whose prefix has moved" (
+  seed: u32,
+  width: WideCut,
+  style: Signed?,
+  last_width: WideCut,
+  remarks: List<Remark>,
+  place: u16,
+  after: QuoteMark?,
+) {
+  lines = if style is some(signed) {
+    rewrapped(random_block(seed), width, signed, [:refill(last_width)])
+  } else {
+    fold(fold(random_block(seed), width), last_width)
+  }
+
+  text = with_reply(lines, reply_of(remarks), place)
+  expect report_on(quote(text, after?.text else "")) == "whole: f"
+}
+
+test "a reply is dropped from every cut of a line, and a section that lost a piece is listed" (
+  seed: u32,
+  before: QuoteMark?,
+  width: WideCut,
+  remarks: List<Remark>,
+  snipped: DataSection?,
+) {
+  var text = ""
+  for number, line in quote(random_block(seed), before?.text else "").lines() {
+    sent = if snipped == number { line.first_bytes(line.size - 5) + "}" } else { line }
+    text.add("{fold(sent, width)}\n".replace("\n", "\n{reply_of(remarks.first_items(8))}"))
+  }
+
+  expect report_on(text)
+    == if snipped is some(number) { "damaged: f: missing section {number}" } else { "whole: f" }
+}
+
+test "a reply may have more lines or words than the second look can keep" {
+  reply = each("Bob\n", "What is this?\n", "and so on ").repeat(10_000) + "\nBob\n"
+  text = with_reply(fold(quote(random_block(1), "> "), each(7, 30, 60)), reply, 1)
+  expect report_on(quote(text, each("", "} "))) == "whole: f"
+}
