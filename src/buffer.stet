@@ -4,8 +4,8 @@ must not panic
 
 import ./byte_class { Class, class_of }
 
-// A prefix is looked for in this many bytes before a section, counting blanks and line breaks.
-pub const max_lead = 2 * 1024
+// This much is kept of the text before a section, which is where its prefix is looked for.
+pub const max_lead = 4 * 1024
 
 // There's room for those, and for 16 KiB between the section's braces.
 pub const max_text = max_lead + 16 * 1024
@@ -25,14 +25,19 @@ pub fn Buffer.clear(edit self) { @size = 0 }
 pub fn Buffer.add(edit self, text: [u8]) {
   for at in 0..text.size by end_size {
     part = text[at..min(at + end_size, text.size)]
-    if @size + part.size > max_text {
-      @bytes.copy_items(@size - end_size, end_size, end_size)
-      @size = 2 * end_size
-    }
-
+    if @size + part.size > max_text { @keep_ends(end_size) }
     @bytes[@size..@size + part.size].copy_from(part)
     @size += part.size
   }
+}
+
+// Drops all but this many bytes at each end.
+pub fn Buffer.keep_ends(edit self, most: Size) {
+  claim @size <= 2 * most
+
+  if 2 * most >= @size { return }
+  @bytes.copy_items(@size - most, most, most)
+  @size = 2 * most
 }
 
 pub fn Buffer.keep_last(edit self, most: Size) {

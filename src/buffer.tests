@@ -9,6 +9,8 @@ test "a buffer has all of the text if it fits, and otherwise both of its ends" (
     expect buffer.text().last_items(end_size) == all.last_items(end_size)
   }
 
-  buffer.keep_last(max_lead)
-  expect buffer.text() == all.last_items(max_lead)
+  buffer.keep_ends(20)
+  expect buffer.text() == if all.size <= 40 { all } else { all[..20] + all.last_items(20) }
+  buffer.keep_last(10)
+  expect buffer.text() == all.last_items(10)
 }

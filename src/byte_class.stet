@@ -38,3 +38,13 @@ pub fn cut_last_line(text: [u8]) -> ([u8], [u8])? {
   at = try text.find_last_where(byte => line_ends.has(byte))
   (text[..at], text[at + 1..])
 }
+
+// Passes on each line of the text, with the byte that ends it. So CR LF makes a second, empty one.
+pub inline fn each_line(text: [u8], take_line: fn([u8])) {
+  var at = 0
+  while at < text.size {
+    end = min(at + text[at..].find_in_or_end(line_ends) + 1, text.size)
+    take_line(text[at..end])
+    at = end
+  }
+}

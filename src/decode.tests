@@ -230,8 +230,8 @@ test "a quote mark that the prefix lacks loses nothing if it's added between two
   is_shared = mark.text.bytes.any(byte => not byte.is_space() and style.prefix.bytes.has(byte))
 
   // Any closing brace may end the section, and narrow cuts give too many to try them all.
-  is_too_many = mark.text.has('}') and width < 20
   text = rewrapped(random_block(seed), width, style, rewraps)
+  is_too_many = mark.text.has('}') and text.count("\n") > 150
   quoted = quote(text, if is_shared or is_too_many { "# " } else { mark.text })
   expect_whole_unless_too_long(fold(refill(quoted, 75), last_width))
 }
@@ -339,8 +339,34 @@ test "a reply is dropped from every cut of a line, and a section that lost a pie
     == if snipped is some(number) { "damaged: f: missing section {number}" } else { "whole: f" }
 }
 
+test "a section that's lost among replies doesn't use up the time for the next ones" {
+  reply = reply_of([:question, :question, :question, :question, :sentence, :dashes])
+  text = fold(quote(random_block(0).replace("\{1,", "\{1,x"), "}} > "), 20)
+  expect report_on(text.replace("\n", "\n{reply}")) == "damaged: f: missing section 1"
+}
+
+test "a quote mark before the cuts doesn't hide which lines lack the prefix" (
+  seed: u32,
+  mark: QuoteMark,
+  widths: (Width, Width),
+  style: Quote,
+  remarks: List<Remark>,
+) {
+  pieces = quote(fold(fold(quote(random_block(seed), mark.text), widths.0), widths.1), style.prefix)
+  reply = reply_of(remarks.first_items(3).filter(remark => remark != :number))
+  expect_whole_unless_too_long(pieces.replace("\n", "\n{reply}"))
+}
+
 test "a reply may have more lines or words than the second look can keep" {
   reply = each("Bob\n", "What is this?\n", "and so on ").repeat(10_000) + "\nBob\n"
   text = with_reply(fold(quote(random_block(1), "> "), each(7, 30, 60)), reply, 1)
   expect report_on(quote(text, each("", "} "))) == "whole: f"
+}
+
+test "source code uses up nothing that a reply needs, once a section has been found" {
+  code = "\{\n{List.filled_by(300, i => "  x = f({i}, y);\n").join("")}}\n".repeat(20)
+  block = random_block(1)
+  pieces = fold(quote(block, "> "), 30).replace("\n", "\nBob\n")
+  narrow = fold(quote(block, "> "), 3).replace("\{\n5", "\{\nWhat is this?\nBob\n5")
+  expect report_on(code + each(pieces, narrow)) == "whole: f"
 }

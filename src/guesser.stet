@@ -8,13 +8,23 @@ import ./alphabet { symbol_set }
 import ./buffer { Buffer, max_text }
 import ./byte_class { class_of, cut_last_line }
 import ./prefix { LineSymbols, Spelling }
-import ./section { Draft, Place, opener, spare_sign }
+import ./scanner { Scanner }
+import ./section { Draft, Place, Section, closer, opener, spare_sign }
 
 // No longer prefix is tried, which limits the work that a section can cause.
 pub const max_guess = 64
 
+// What it costs to make a new scanner, in the allowance's units.
+const scanner_setup = 512
+
 // `sifted` has the bytes of the text that a guess needs.
-pub type Guesser { sifted: Buffer, echoes: Echoes, pub readonly draft: Draft }
+pub type Guesser {
+  sifted: Buffer,
+  echoes: Echoes,
+  draft: Draft,
+  scanner: Scanner,
+  has_scanned: Bool = false,
+}
 
 // For each byte of a section, how much of the text before the section is repeated up to there.
 type Echoes = [u8; max_text]
@@ -26,17 +36,52 @@ type Marks =
   | ignored
 
 pub fn Guesser.new() -> Guesser {
-  Guesser { sifted: Buffer.new(), echoes: [0; max_text], draft: Draft.new() }
+  Guesser {
+    sifted: Buffer.new(),
+    echoes: [0; max_text],
+    draft: Draft.new(),
+    scanner: Scanner.new(),
+  }
 }
 
-// Takes the text up to a closing brace, and returns whether it ends with a section, which is then
-// in the draft.
+// Whether it has unpacked this section, with the right CRC.
+pub spec fn Guesser.holds(self, section: Section) -> Bool {
+  @draft.holds(section) or @scanner.holds(section)
+}
+
+// Returns the section that the last `scan` or `close` found, if that returned true.
+pub fn Guesser.section(self) -> Section? {
+  claim if result is some(section) { @holds(section) }
+
+  if @has_scanned { @scanner.section() } else { @draft.section() }
+}
+
+// Whatever was added to a section, it has a digit and then a comma. Most talk in braces hasn't.
+pub fn has_number(text: [u8]) -> Bool {
+  (_, some(inside)) = text.cut_last(opener) else return false
+  inside.cut_last(',') is (before, some(_)) and before.any(byte => byte.is_digit())
+}
+
+// Returns whether a new scanner finds a section in the text, if a closing brace follows it.
+pub fn Guesser.scan(edit self, text: [u8], edit allowance: Allowance) -> Bool {
+  require text.size <= max_text
+
+  allowance.spend(scanner_setup + 4 * text.size)
+  @scanner = Scanner.new()
+  _ = @scanner.read(text)
+  if @scanner.section() is none { _ = @scanner.read([closer]) }
+  @has_scanned = @scanner.section() is not none
+  @has_scanned
+}
+
+// Takes the text up to a closing brace, and returns whether it ends with a section.
 pub fn Guesser.close(edit self, text: [u8], edit allowance: Allowance) -> Bool {
   require text.size <= max_text
 
+  @has_scanned = false
   (lead, some(inside)) = text.cut_last(opener) else return false
   @sifted.sift(inside, [], (_, class) => class is :symbol | :line_end)
-  if @close_without_line_starts() { return true }
+  if @close_without_line_starts(edit allowance) { return true }
 
   near = text[start_of_last_symbols(lead, max_guess)..]
   if @close_without_echoes(near, :ignored, edit allowance) { return true }
@@ -98,10 +143,11 @@ fn start_of_last_symbols(text: [u8], count: Int) -> Size {
 
 // Whatever the prefix is, the section's second line begins with it. So each start of that line is
 // tried as the prefix of all the later lines.
-fn Guesser.close_without_line_starts(edit self) -> Bool {
+fn Guesser.close_without_line_starts(edit self, edit allowance: Allowance) -> Bool {
   (first, some(later)) = @sifted.text().cut('\n') else return false
   var guess = LineSymbols.new(), spelling = Spelling.new()
   for symbol in later.trim_start().cut('\n').0.first_items(max_guess) {
+    allowance.spend(later.size)
     guess.add([symbol])
     spelling.learn(guess)
     @draft.rewind(Place.start())

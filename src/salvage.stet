@@ -3,24 +3,45 @@
 
 must not panic
 
-import ./allowance { Allowance }
+import ./allowance { Allowance, max_savings }
+import ./alphabet { symbol_set }
 import ./buffer { Buffer, max_lead }
-import ./byte_class { cut_last_line, line_ends }
-import ./guesser { Guesser }
-import ./section { Section, closer, opener }
+import ./byte_class { cut_last_line }
+import ./guesser { Guesser, has_number }
+import ./replies { close_without_replies }
+import ./section { Section, closer, opener, spare_sign }
+
+// A wrap may leave hundreds of closing braces among a section's data. This many are tried as its
+// end, and replies are looked for at the first few.
+const max_tries = 1024
+const max_reply_tries = 16
+
+// This many lines before a closing brace show whether they're quoted with one.
+const sample_lines = 8
 
 // `recent` is the text since the last opening brace, and some of what came before it.
 pub type Salvage {
   recent: Buffer,
   opener_at: Size? = none,
-  has_tried: Bool = false,  // a closing brace has come since the opening one
+  tries: Size = 0,  // at the closing braces since the opening one
+  kept: Buffer,
   guesser: Guesser,
   allowance: Allowance,
+
+  // Most text in braces is talk, such as source code. So unless it starts like a section, looking
+  // for replies in it is paid for from here, and only the sections that are found add to this.
+  for_doubtful: Allowance,
   has_section: Bool = false,
 }
 
 pub fn Salvage.new() -> Salvage {
-  Salvage { recent: Buffer.new(), guesser: Guesser.new(), allowance: Allowance.new() }
+  Salvage {
+    recent: Buffer.new(),
+    kept: Buffer.new(),
+    guesser: Guesser.new(),
+    allowance: Allowance.new(max_savings),
+    for_doubtful: Allowance.new(max_savings / 4),
+  }
 }
 
 // Takes text in which the scanner found nothing. Reads as far as its first closing brace, or else
@@ -50,22 +71,25 @@ fn Salvage.keep(edit self, text: [u8]) {
   }
 
   @recent.add(text[..at])
-  @recent.keep_last(max_lead)
+  @recent.keep_ends(max_lead / 2)  // A long reply may part the prefix from the brace.
   @opener_at = @recent.text().size
-  @has_tried = false
+  @tries = 0
+  @allowance.begin_section()
+  @for_doubtful.begin_section()
   @recent.add(text[at..])
 }
 
 // Returns the section that the last `read` stopped at, if it stopped at one.
 pub fn Salvage.section(self) -> Section? {
   // Nothing is handed over unless its bytes were unpacked along with the right CRC for them.
-  claim if result is some(section) { @guesser.draft.holds(section) }
+  claim if result is some(section) { @guesser.holds(section) }
 
-  if @has_section { @guesser.draft.section() } else { none }
+  if @has_section { @guesser.section() } else { none }
 }
 
 // Forgets the text so far, which a section has been read from.
 pub fn Salvage.skip_section(edit self) {
+  @for_doubtful.earn(@recent.text().size - min(@opener_at else 0, @recent.text().size))
   @recent.clear()
   @opener_at = none
 }
@@ -75,33 +99,45 @@ fn Salvage.search(edit self) -> Bool {
   opener_at = @opener_at else return false
   text = @recent.text()
   inside = text.slice(opener_at + 1, text.size) else return false
-  if replace(edit @has_tried, true) {
-    if @allowance.is_spent() { return false }
-    @allowance.spend(inside.size)
-    if is_quoting_closer(inside) { return false }
+  if @tries >= max_tries { return false }
+  if @tries > 0 and (@allowance.is_spent() or is_quoting_closer(inside, edit @allowance)) {
+    return false
   }
 
-  has_number(inside) and @guesser.close(text, edit @allowance)
+  @tries += 1
+  @allowance.spend(text.size)
+  if not has_number(text) { return false }
+  if @guesser.close(text, edit @allowance) { return true }
+  edit allowance = if starts_like_section(inside) { @allowance } else { @for_doubtful }
+  @tries <= max_reply_tries
+    and close_without_replies(text, edit @kept, edit @guesser, edit allowance)
 }
 
-// Whether a closing brace after this text is just a quote mark, since the section's other lines all
-// start the same way. One line isn't enough to go by.
-fn is_quoting_closer(inside: [u8]) -> Bool {
-  (earlier, last) = cut_last_line(inside) else return false
-  var at = earlier.find_in_or_end(line_ends), count: Size = 0
-  while at < earlier.size {
-    rest = earlier[at + 1..]
-    line = rest[..rest.find_in_or_end(line_ends)]
-    at += 1 + line.size
-    if line.is_empty() { continue }
+// Whether the text starts with a number, a comma and a run of symbols, as talk hardly ever does.
+fn starts_like_section(inside: [u8]) -> Bool {
+  (number, some(rest)) = inside.span(symbol_set).cut(',') else return false
+  (number.strip_prefix([spare_sign]) else number).parse_digits(10) is not none
+    and rest.size >= 8
+    and rest.any(symbol => symbol.is_letter())
+}
+
+// Whether a closing brace after this text is just a quote mark, since each of the last lines that
+// has one starts the same way. One such line isn't enough to go by.
+fn is_quoting_closer(text: [u8], edit allowance: Allowance) -> Bool {
+  (before, last) = cut_last_line(text) else return false
+  var earlier = before, alike = 0
+  for _ in 0..sample_lines {
+    (rest, line) = cut_last_line(earlier) else {
+      allowance.spend(earlier.size)
+      break
+    }
+
+    allowance.spend(line.size)
+    earlier = rest
+    if not line.has(closer) { continue }
     if not line.starts_with(last) or line.get(last.size) != closer { return false }
-    count += 1
+    alike += 1
   }
 
-  count >= 2
-}
-
-// Whatever was added to a section, it has a digit and then a comma. Most talk in braces hasn't.
-fn has_number(inside: [u8]) -> Bool {
-  inside.cut_last(',') is (before, some(_)) and before.any(byte => byte.is_digit())
+  alike >= 2
 }

@@ -98,10 +98,13 @@ pub fn Scanner.new() -> Scanner {
   }
 }
 
+// Whether it has unpacked this section, with the right CRC.
+pub spec fn Scanner.holds(self, section: Section) -> Bool { @readings.hold(section) }
+
 // Returns the section that the last `read` stopped at, if it stopped at one.
 pub fn Scanner.section(self) -> Section? {
   // Nothing is handed over unless its bytes were unpacked along with the right CRC for them.
-  claim if result is some(section) { @readings.hold(section) }
+  claim if result is some(section) { @holds(section) }
 
   if @has_section { @readings.section() } else { none }
 }

@@ -44,6 +44,9 @@ survives "fold -w 40 | sed 's/^/Ann Lee> /' | fmt | sed 's/^/> /'"
 survives "fold -w 40 | sed 's/^/Ann> /' | tr -d '\n' | fold -w 70"
 survives "sed 's/^/> /' | fold -w 40 | sed 's/^/12:03 /' | fmt"
 survives "fold -w 40 | sed 's/^/Ann Lee> /' | fmt | sed 's/^/} /'"
+survives "sed 's/^/> /' | fold -w 60 | sed '/{1,/a What is this?\nBob'"
+survives "sed 's/^/> /' | fold -w 20 | sed 'a What is this?\nBob' | sed 's/^/} /; s/\$/\r/'"
+survives "fold -w 40 | sed 's/^/Ann Lee> /' | fmt | sed 'a What is this?\nBob'"
 survives "sed 's/\$/\r/' | sort -r"
 survives "sed 'a Nice one'"
 is_damaged "sed '/^{3,/d; /^{7,/,/^{9,/d'" 'missing sections 3, 7-9'
