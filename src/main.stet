@@ -4,6 +4,7 @@ import io
 import system
 import ./decode { Decoder }
 import ./encode { Sending, SpareCount }
+import ./links
 import ./piped
 import ./report
 import ./selection
@@ -90,7 +91,12 @@ fn print_block(input: cli.FileOrDash, options: Encode) -> u8 {
 }
 
 fn recover_files(messages: [cli.FileOrDash], into: cli.File?) -> u8 {
-  var decoder = Decoder.new(if into is some(folder) { folder.path() } else { "." })
+  var decoder = if into is some(folder) {
+    links.open_unless_linked(folder, path => Decoder.new(path))
+  } else {
+    Decoder.new(".")
+  }
+
   if messages.is_empty() { decoder.read(io.stdin()) }
   for message in messages { decoder.read(io.reader_or_stdin(message.path())) }
 
