@@ -10,7 +10,7 @@ import ./heading { Heading, digest_of }
 import ./mend
 import ./salvage { Salvage }
 import ./scanner { Scanner }
-import ./section { BlockId, Section, full_size }
+import ./section { BlockId, Section, closer, full_size }
 import ./spares { GroupId, Spares }
 import ./spool { Spool }
 
@@ -59,7 +59,7 @@ fn Decoder.scan(edit self, chunk: [u8]) {
 
     // The scanner stops at a section's closing brace. Any other brace may end one that it lost.
     found = @scanner.section()
-    var rest = if found is none { text } else { text[..text.size - 1] }
+    var rest = if found is none { text } else { up_to_last_closer(text[..text.size - 1]) }
     while not rest.is_empty() {
       rest = rest[@salvage.read(rest)..]
       if @salvage.section() is some(section) {
@@ -72,6 +72,10 @@ fn Decoder.scan(edit self, chunk: [u8]) {
       add_section(section, edit @blocks, edit @spool, edit @spares)
     }
   }
+}
+
+fn up_to_last_closer(text: [u8]) -> [u8] {
+  if text.find_last(closer) is some(at) { text[..at + 1] } else { [] }
 }
 
 fn add_section(section: Section, edit blocks: Blocks, edit spool: Spool, edit spares: Spares) {

@@ -147,12 +147,13 @@ fn Guesser.close_without_line_starts(edit self, edit allowance: Allowance) -> Bo
   (first, some(later)) = @sifted.text().cut('\n') else return false
   var guess = LineSymbols.new(), spelling = Spelling.new()
   for symbol in later.trim_start().cut('\n').0.first_items(max_guess) {
-    allowance.spend(later.size)
     guess.add([symbol])
     spelling.learn(guess)
     @draft.rewind(Place.start())
     @draft.add(first)
     for line in later.split('\n') {
+      if @draft.is_spoiled() { break }
+      allowance.spend(line.size + 1)
       spelling.begin_line()
       @draft.add(line[(spelling.end_in(line) else 0)..])
     }

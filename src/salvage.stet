@@ -19,6 +19,8 @@ const max_reply_tries = 16
 // This many lines before a closing brace show whether they're quoted with one.
 const sample_lines = 8
 
+const line_size = 72
+
 // `recent` is the text since the last opening brace, and some of what came before it.
 pub type Salvage {
   recent: Buffer,
@@ -57,7 +59,13 @@ pub fn Salvage.read(edit self, text: [u8]) -> Size {
   if at == text.size { return at }
 
   // Some people quote with a closing brace, so the section may still end at a later one.
-  if @has_section { @skip_section() } else { @keep([closer]) }
+  if @has_section {
+    @for_doubtful.earn(max(@recent.text().size - (@opener_at else 0), 0))
+    @forget()
+  } else {
+    @keep([closer])
+  }
+
   at + 1
 }
 
@@ -87,9 +95,15 @@ pub fn Salvage.section(self) -> Section? {
   if @has_section { @guesser.section() } else { none }
 }
 
-// Forgets the text so far, which a section has been read from.
+// Forgets the text so far, since the scanner has read a section. That earns as much as a plain
+// line.
 pub fn Salvage.skip_section(edit self) {
-  @for_doubtful.earn(@recent.text().size - min(@opener_at else 0, @recent.text().size))
+  @allowance.earn(line_size)
+  @for_doubtful.earn(line_size)
+  @forget()
+}
+
+fn Salvage.forget(edit self) {
   @recent.clear()
   @opener_at = none
 }
