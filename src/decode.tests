@@ -236,6 +236,25 @@ test "a quote mark that the prefix lacks loses nothing if it's added between two
   expect_whole_unless_too_long(fold(refill(quoted, 75), last_width))
 }
 
+test "a wrapped quote mark may make one place in the data look just like the prefix" {
+  block = random_block(1)
+  line = block.lines()[1]
+  is_mark_in_prefix = each(false, true)
+  for at in 10..line.size - 5 {
+    // The data just before here spells the prefix's name.
+    (start, end) = (line.first_bytes(at), line.last_bytes(line.size - at))
+    name = start.last_bytes(2)
+    (mark, prefix) = if is_mark_in_prefix {
+      ("", "{name.first_bytes(1)} > {name.last_bytes(1)}> ")
+    } else {
+      (" > ", "{name}> ")
+    }
+
+    edited = "{name}> {start}{mark}{end.first_bytes(3)}{prefix}{end.last_bytes(end.size - 3)}"
+    expect report_on(block.replace(line, edited)) == "whole: f"
+  }
+}
+
 // The narrowest cuts can pass the limit of 16 KiB for a section's text, and then it may be lost.
 fn expect_whole_unless_too_long(text: Str, chunk_size: Int = 4096) {
   report = report_on(text, chunk_size)

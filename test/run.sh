@@ -56,7 +56,8 @@ is_damaged "sed 's/^{50,/&x/'" 'missing section 50'
 # A quote mark loses nothing from a longer block, whose data often looks like a short prefix.
 seq 20000 > numbers.txt
 for edit in "fold -w 40 | sed 's/^/2027-01-06 12:03:44 /' | fmt | sed 's/^/> /'" \
-  "fold -w 60 | sed 's/^/Bo> /' | tr -d '\n' | fold -w 50 | sed 's/^/> /'"; do
+  "fold -w 60 | sed 's/^/Bo> /' | tr -d '\n' | fold -w 50 | sed 's/^/> /'" \
+  "fold -w 60 | sed 's/^/Bo> /' | tr -d '\n' | fold -w 50 | sed 's/^/> /' | fmt"; do
   rm -rf out
   "$PROGRAM" encode numbers.txt | sh -c "$edit" | "$PROGRAM" decode --into out > report || true
   if [ "$(cat report)" != 'whole: numbers.txt' ]; then
