@@ -49,7 +49,7 @@ pub spec fn Guesser.holds(self, section: Section) -> Bool {
   @draft.holds(section) or @scanner.holds(section)
 }
 
-// Returns the section that the last `scan` or `close` found, if that returned true.
+// Returns the section that was found, if the last try returned true.
 pub fn Guesser.section(self) -> Section? {
   claim if result is some(section) { @holds(section) }
 
@@ -107,6 +107,33 @@ pub fn Guesser.close(edit self, text: [u8], edit allowance: Allowance) -> Bool {
     if allowance.is_spent() { return false }
     if class_of(byte) != :mark or replace(edit is_tried[byte], true) { continue }
     if @close_without_echoes(text[start..], :only(byte), edit allowance) { return true }
+  }
+
+  false
+}
+
+// A quote mark that has been wrapped can make some data look just like the prefix, or hide the
+// marks that would tell them apart. So this tries again with each echo in turn taken as data.
+pub fn Guesser.close_with_an_echo(edit self, text: [u8], edit allowance: Allowance) -> Bool {
+  require text.size <= max_text
+
+  @has_scanned = false
+  near = text[start_of_last_symbols(text.cut_last(opener).0, max_guess)..]
+  for marks in [Marks.ignored, :all_but([])] {
+    if allowance.is_spent() { return false }
+    @sift(near, marks, edit allowance)
+    (lead, some(inside)) = @sifted.text().cut_last(opener) else return false
+    edit echoes = @echoes[..inside.size]
+    for at in 0..inside.size { echoes[at] = shared_ending(lead, inside[..at + 1]) }
+    for at in 0..inside.size {
+      if allowance.is_spent() { return false }
+      echo = replace(edit echoes[at], 0)
+      if echo > 0 and close_without_endings(inside, echoes, edit @draft, edit allowance) {
+        return true
+      }
+
+      echoes[at] = echo
+    }
   }
 
   false
@@ -174,13 +201,7 @@ fn Guesser.close_without_echoes(
 ) -> Bool {
   require text.size <= max_text
 
-  allowance.spend(text.size)
-  match marks {
-    :all_but(quote) => @sifted.sift(text, quote, (_, class) => class is :symbol | :mark | :open)
-    :only(mark) => @sifted.sift(text, [], (byte, class) => class is :symbol | :open or byte == mark)
-    :ignored => @sifted.sift(text, [], (_, class) => class is :symbol | :open)
-  }
-
+  @sift(text, marks, edit allowance)
   (lead, some(inside)) = @sifted.text().cut_last(opener) else return false
   for last in reverse 0..lead.size {
     for at in 0..inside.size {
@@ -195,6 +216,17 @@ fn Guesser.close_without_echoes(
   }
 
   false
+}
+
+fn Guesser.sift(edit self, text: [u8], marks: Marks, edit allowance: Allowance) {
+  require text.size <= max_text
+
+  allowance.spend(text.size)
+  match marks {
+    :all_but(quote) => @sifted.sift(text, quote, (_, class) => class is :symbol | :mark | :open)
+    :only(mark) => @sifted.sift(text, [], (byte, class) => class is :symbol | :open or byte == mark)
+    :ignored => @sifted.sift(text, [], (_, class) => class is :symbol | :open)
+  }
 }
 
 // Tries each ending of the text before the section as the prefix, and drops it wherever it comes

@@ -12,9 +12,9 @@ import ./replies { close_without_replies }
 import ./section { Section, closer, opener, spare_sign }
 
 // A wrap may leave hundreds of closing braces among a section's data. This many are tried as its
-// end, and replies are looked for at the first few.
+// end, and the slower searches are made at the first few.
 const max_tries = 1024
-const max_reply_tries = 16
+const max_full_tries = 16
 
 // This many lines before a closing brace show whether they're quoted with one.
 const sample_lines = 8
@@ -30,8 +30,8 @@ pub type Salvage {
   guesser: Guesser,
   allowance: Allowance,
 
-  // Most text in braces is talk, such as source code. So unless it starts like a section, looking
-  // for replies in it is paid for from here, and only the sections that are found add to this.
+  // Most text in braces is talk, such as source code. So unless it starts like a section, the
+  // slower searches of it are paid for from here, and only the sections that are found add to this.
   for_doubtful: Allowance,
   has_section: Bool = false,
 }
@@ -123,8 +123,9 @@ fn Salvage.search(edit self) -> Bool {
   if not has_number(text) { return false }
   if @guesser.close(text, edit @allowance) { return true }
   edit allowance = if starts_like_section(inside) { @allowance } else { @for_doubtful }
-  @tries <= max_reply_tries
-    and close_without_replies(text, edit @kept, edit @guesser, edit allowance)
+  if @tries > max_full_tries { return false }
+  close_without_replies(text, edit @kept, edit @guesser, edit allowance)
+    or @guesser.close_with_an_echo(text, edit allowance)
 }
 
 // Whether the text starts with a number, a comma and a run of symbols, as talk hardly ever does.
