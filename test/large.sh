@@ -45,6 +45,19 @@ for filler in '{' '}' '>' 'a' '0'; do
   cmp small out/small
 done
 
+# Nor does a reply of 50 MB inside a cut line, though all of it is then quoted with a closing brace.
+rm -rf out
+"$PROGRAM" encode small | sed 's/^/> /' | fold -w 30 > pieces
+{ head -n 4 pieces; yes 'What is this?' | head -n 3500000; echo Bob; tail -n +5 pieces; } |
+  sed 's/^/} /' | "$PROGRAM" decode --into out > report
+cmp small out/small
+
+# Nor do 1 MB of lost sections that each suggest as many replies as they can.
+rm -rf out
+{ yes "$(printf '{1,abcdefghij\n'; yes k | head -n 500; echo 'x}')" | head -n 500000; cat pieces; } |
+  "$PROGRAM" decode --into out > report
+cmp small out/small
+
 # Nor do 4 MB of lost sections that each suggest as many prefixes as they can.
 a60=$(head -c 60 /dev/zero | tr '\0' a)
 rm -rf out
