@@ -1,17 +1,19 @@
 # Notes
 
 ## Open questions
-- Should piped bytes wait in `$TMPDIR`? For now that's ignored, and they wait in /tmp. The program
-  would have to be allowed to edit all of `$TMPDIR`. The runtime would then refuse any path through
-  a link that leads out of it, which would change `decode`, and `encode` of a file.
+- Should a link to a file give the block the file's real name? For now the block has the link's
+  name, as typed, which is what a link that already worked gave it.
 
 ## Rules that must always hold
 1. I get back exactly the bytes that were sent.
-2. Added quote marks and changed line breaks never change the recovered bytes.
+2. Added quote marks and changed line breaks never change the recovered bytes. Within the limits
+   below, a quote mark at the start of every line loses nothing, whether it's added before or after
+   the other edits.
 3. A block with a missing section or a wrong length is reported as damaged, and never passed off as
    whole. The report lists exactly the sections that are missing. A rebuilt section isn't missing.
 4. The conversation around a block never ends up in a file.
-5. A message can't write outside the folder that I chose, or replace a file of mine.
+5. A message can't write outside the folder that I chose, or replace a file of mine, even through a
+   link in that folder.
 6. A large file or a long conversation takes no more memory than a small one, with spare lines too.
    Only the number of blocks, and of sections that come out of order or after a gap, adds to it. If
    two blocks are each in order but their lines are mixed, each takes about 50 bytes more whenever
@@ -29,9 +31,9 @@
   file. `--spare` and `--only` work, and are refused, as for a file. A file called `-` is `./-`.
 - `--name NAME` names the block, in place of `stdin` or the file's own name. Its bytes are used as
   given, even if they start with a dash or aren't UTF-8, and are cut to 255 like any name.
-- To keep rule 6, piped bytes wait in a private file with no name, so /tmp needs room for them. If
-  that file can't be made there, it's made in the current folder. It has a name for an instant,
-  before anything is read, so a kill just then would leave it behind, empty.
+- To keep rule 6, piped bytes wait in a private file with no name, so /tmp needs room for them.
+  `$TMPDIR` is ignored. If that file can't be made there, it's made in the current folder. It has a
+  name for an instant, before anything is read, so a kill just then would leave it behind, empty.
 - `encode` prints nothing, says why and exits with 2 if NAME is empty or has a `/`, or if standard
   input can't be read to its end, or there's nowhere to keep it.
 
@@ -62,6 +64,10 @@
 - `encode` prints nothing and exits with 2 for a bad N, both options together, an empty or malformed
   list, a backward range, or any other number past the last section.
 
+## Replies
+- A reply on lines of its own, with no braces and without the block's prefix, is dropped from a cut
+  line, however many lines or words it has. The limits below have the exceptions.
+
 ## Limits
 - Blanks, bytes outside ASCII and all punctuation but `{`, `,` and `?` may be added anywhere, and
   any prefix at all may stand before a line that's still in one piece. Inside a line that was cut, a
@@ -74,16 +80,26 @@
   - a later wrap moves a prefix with letters or digits, joins it to the data or cuts it in two, and
     - the prefix has no mark, as with `X` or `cat -n`, or its letters or number of digits vary, or
     - another such prefix is added after the wrap, or
-    - it isn't right before the section's `{`, since lines were joined before it was added
+    - it isn't right before the section's `{`, since lines were joined before it was added, or
+      since the line began with words or an earlier name, or
+    - a mark that the prefix has too is added after the wrap, and then wrapped again
+  - a prefix whose letters change between a line's pieces, as from `AM` to `PM` or in hex numbers
   - a prefix such as `Ann}`, whose letters touch a `}`, if the lines had any other edit too
   - a reply between the pieces, if the prefix touches the data or has marks put inside it
   - a reply, or a name that isn't part of the prefix, in a section whose data also has a mark right
     after it. That's fine if the names end in `>`, and the data's marks don't begin so
   - a reply between the pieces has the block's own prefix, and either it's one bare word, or a
     piece has a blank or a mark inside it
+  - a reply that's rewrapped into the block's lines
+  - several replies in one line, with over 10 lines between its first piece and its last, if the
+    pieces aren't equally wide or a reply's line is as wide as they are and has as many words
   - words are added at the ends of the pieces
   - a prefix of over 64 bytes, not counting blanks, or over 16 KiB between a section's braces. If
-    no more than the prefix was added to the cut lines, it may have 256 letters and digits
+    no more than the prefix was added to the cut lines, it may have 256 letters and digits. One
+    reply may be of any length, if the pieces on each side of it take under 2 KiB
+  - a section that takes too many guesses, since their time is limited by the size of the text. That
+    can happen if it's cut into dozens of pieces that have a reply or a `}` among them, or if it has
+    a reply and comes after many lost sections or much source code
 - A block with no readable line isn't reported, and `decode` exits with 0 if the others are whole.
 - A block's id has 32 bits. Two different files with the same id are reported as one damaged block,
   and neither is saved until they're decoded apart. The first heading gives its name, and says which

@@ -19,7 +19,7 @@ const max_full_tries = 16
 // This many lines before a closing brace show whether they're quoted with one.
 const sample_lines = 8
 
-const line_size = 72
+const line_size = 72  // of a section that's had no edits
 
 // `recent` is the text since the last opening brace, and some of what came before it.
 pub type Salvage {
@@ -95,8 +95,7 @@ pub fn Salvage.section(self) -> Section? {
   if @has_section { @guesser.section() } else { none }
 }
 
-// Forgets the text so far, since the scanner has read a section. That earns as much as a plain
-// line.
+// Forgets the text so far, since the scanner has read a section.
 pub fn Salvage.skip_section(edit self) {
   @allowance.earn(line_size)
   @for_doubtful.earn(line_size)
