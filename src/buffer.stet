@@ -31,13 +31,15 @@ pub fn Buffer.add(edit self, text: [u8]) {
   }
 }
 
-// Drops all but this many bytes at each end.
+// Drops all but this many bytes at each end. A line break takes the middle's place, so that the two
+// ends don't spell anything together.
 pub fn Buffer.keep_ends(edit self, most: Size) {
-  claim @size <= 2 * most
+  claim @size <= 2 * most + 1
 
   if 2 * most >= @size { return }
-  @bytes.copy_items(@size - most, most, most)
-  @size = 2 * most
+  @bytes.copy_items(@size - most, most + 1, most)
+  @bytes[most] = '\n'
+  @size = 2 * most + 1
 }
 
 pub fn Buffer.keep_last(edit self, most: Size) {

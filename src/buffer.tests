@@ -10,7 +10,8 @@ test "a buffer has all of the text if it fits, and otherwise both of its ends" (
   }
 
   buffer.keep_ends(20)
-  expect buffer.text() == if all.size <= 40 { all } else { all[..20] + all.last_items(20) }
+  expect buffer.text()
+    == if all.size <= 40 { all } else { concat([all[..20], "\n", all.last_items(20)]) }
   buffer.keep_last(10)
   expect buffer.text() == all.last_items(10)
 }

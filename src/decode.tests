@@ -389,3 +389,9 @@ test "source code uses up nothing that a reply needs, once a section has been fo
   narrow = fold(quote(block, "> "), 3).replace("\{\n5", "\{\nWhat is this?\nBob\n5")
   expect report_on(code + each(pieces, narrow)) == "whole: f"
 }
+
+test "quoting with a closing brace doesn't use up the time that a long reply needs" {
+  text = rewrapped(random_block(1), 26, :date, [:refill(46)])
+  reply = reply_of(List.filled_by(each(200, 600), i => Remark.all[i * 7 % 10]))
+  expect report_on(quote(with_reply(text, reply, each(1..12)), "}} > ")) == "whole: f"
+}

@@ -79,7 +79,7 @@ fn Salvage.keep(edit self, text: [u8]) {
   }
 
   @recent.add(text[..at])
-  @recent.keep_ends(max_lead / 2)  // A long reply may part the prefix from the brace.
+  @recent.keep_ends(max_lead / 2 - 1)  // A long reply may part the prefix from the brace.
   @opener_at = @recent.text().size
   @tries = 0
   @allowance.begin_section()
@@ -122,7 +122,7 @@ fn Salvage.search(edit self) -> Bool {
   if not has_number(text) { return false }
   if @guesser.close(text, edit @allowance) { return true }
   edit allowance = if starts_like_section(inside) { @allowance } else { @for_doubtful }
-  if @tries > max_full_tries { return false }
+  if @tries > max_full_tries or repeats_closer_above(text) { return false }
   close_without_replies(text, edit @kept, edit @guesser, edit allowance)
     or @guesser.close_with_an_echo(text, edit allowance)
 }
@@ -149,9 +149,21 @@ fn is_quoting_closer(text: [u8], edit allowance: Allowance) -> Bool {
     allowance.spend(line.size)
     earlier = rest
     if not line.has(closer) { continue }
-    if not line.starts_with(last) or line.get(last.size) != closer { return false }
+    if not has_closer_after(line, last) { return false }
     alike += 1
   }
 
   alike >= 2
+}
+
+// Whether the line above has a closing brace in the same place, which is then most likely a quote
+// mark. Searching hard there would leave nothing for the section's real end.
+fn repeats_closer_above(text: [u8]) -> Bool {
+  (before, last) = cut_last_line(text) else return false
+  lines = before.trim_end()
+  has_closer_after(if cut_last_line(lines) is some((_, above)) { above } else { lines }, last)
+}
+
+fn has_closer_after(line: [u8], start: [u8]) -> Bool {
+  line.starts_with(start) and line.get(start.size) == closer
 }
