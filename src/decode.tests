@@ -395,3 +395,8 @@ test "quoting with a closing brace doesn't use up the time that a long reply nee
   reply = reply_of(List.filled_by(each(200, 600), i => Remark.all[i * 7 % 10]))
   expect report_on(quote(with_reply(text, reply, each(1..12)), "}} > ")) == "whole: f"
 }
+
+test "closing braces that a narrow cut left on lines of their own don't hide the real one" {
+  text = quote(rewrapped(random_block(0), 3, :log, [:join, :fold(24)]), "}} > ")
+  expect report_on(fold(refill(text, 75), 1)) == "whole: f"
+}

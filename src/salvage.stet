@@ -135,10 +135,11 @@ fn starts_like_section(inside: [u8]) -> Bool {
     and rest.any(symbol => symbol.is_letter())
 }
 
-// Whether a closing brace after this text is just a quote mark, since each of the last lines that
-// has one starts the same way. One such line isn't enough to go by.
+// Whether a closing brace after this text is just a quote mark, since the line above starts the
+// same way, and so does each of the last few that has one. One line isn't enough to go by.
 fn is_quoting_closer(text: [u8], edit allowance: Allowance) -> Bool {
   (before, last) = cut_last_line(text) else return false
+  if not repeats_closer_above(text) { return false }
   var earlier = before, alike = 0
   for _ in 0..sample_lines {
     (rest, line) = cut_last_line(earlier) else {
