@@ -17,14 +17,9 @@ pub const max_guess = 64
 // What it costs to make a new scanner, in the allowance's units.
 const scanner_setup = 512
 
-// `sifted` has the bytes of the text that a guess needs.
-pub type Guesser {
-  sifted: Buffer,
-  echoes: Echoes,
-  draft: Draft,
-  scanner: Scanner,
-  has_scanned: Bool = false,
-}
+// `sifted` has the bytes of the text that a guess needs. Every guess that's right leaves its
+// section in `draft`.
+pub type Guesser { sifted: Buffer, echoes: Echoes, draft: Draft }
 
 // For each byte of a section, how much of the text before the section is repeated up to there.
 type Echoes = [u8; max_text]
@@ -36,24 +31,17 @@ type Marks =
   | ignored
 
 pub fn Guesser.new() -> Guesser {
-  Guesser {
-    sifted: Buffer.new(),
-    echoes: [0; max_text],
-    draft: Draft.new(),
-    scanner: Scanner.new(),
-  }
+  Guesser { sifted: Buffer.new(), echoes: [0; max_text], draft: Draft.new() }
 }
 
 // Whether it has unpacked this section, with the right CRC.
-pub spec fn Guesser.holds(self, section: Section) -> Bool {
-  @draft.holds(section) or @scanner.holds(section)
-}
+pub spec fn Guesser.holds(self, section: Section) -> Bool { @draft.holds(section) }
 
 // Returns the section that was found, if the last try returned true.
 pub fn Guesser.section(self) -> Section? {
   claim if result is some(section) { @holds(section) }
 
-  if @has_scanned { @scanner.section() } else { @draft.section() }
+  @draft.section()
 }
 
 // Whatever was added to a section, it has a digit and then a comma. Most talk in braces hasn't.
@@ -67,18 +55,17 @@ pub fn Guesser.scan(edit self, text: [u8], edit allowance: Allowance) -> Bool {
   require text.size <= max_text
 
   allowance.spend(scanner_setup + 4 * text.size)
-  @scanner = Scanner.new()
-  _ = @scanner.read(text)
-  if @scanner.section() is none { _ = @scanner.read([closer]) }
-  @has_scanned = @scanner.section() is not none
-  @has_scanned
+  var scanner = Scanner.new()
+  _ = scanner.read(text)
+  if scanner.section() is none { _ = scanner.read([closer]) }
+  @draft = scanner.closed_draft() else return false
+  true
 }
 
 // Takes the text up to a closing brace, and returns whether it ends with a section.
 pub fn Guesser.close(edit self, text: [u8], edit allowance: Allowance) -> Bool {
   require text.size <= max_text
 
-  @has_scanned = false
   (lead, some(inside)) = text.cut_last(opener) else return false
   @sifted.sift(inside, [], (_, class) => class is :symbol | :line_end)
   if @close_without_line_starts(edit allowance) { return true }
@@ -117,7 +104,6 @@ pub fn Guesser.close(edit self, text: [u8], edit allowance: Allowance) -> Bool {
 pub fn Guesser.close_with_an_echo(edit self, text: [u8], edit allowance: Allowance) -> Bool {
   require text.size <= max_text
 
-  @has_scanned = false
   near = text[start_of_last_symbols(text.cut_last(opener).0, max_guess)..]
   for marks in [Marks.ignored, :all_but([])] {
     if allowance.is_spent() { return false }

@@ -229,3 +229,11 @@ pub fn Readings.section(self) -> Section? {
 
   none
 }
+
+pub fn Readings.closed_draft(self) -> read Draft? {
+  for reading in @all[..@count] {
+    if reading.draft.is_closed { return reading.draft }
+  }
+
+  none
+}

@@ -11,7 +11,7 @@ import ./prefix {
   LineSymbols, Prefix, Spelling, Token, empty_word, mark_token, max_prefix, word_token,
 }
 import ./readings { Look, Position, Readings }
-import ./section { Section, is_hopeless, opener }
+import ./section { Draft, Section, is_hopeless, opener }
 
 // In every state but the first, a section is open.
 table State   | position: Position {
@@ -107,6 +107,11 @@ pub fn Scanner.section(self) -> Section? {
   claim if result is some(section) { @holds(section) }
 
   if @has_section { @readings.section() } else { none }
+}
+
+// Returns the draft that that section is in.
+pub fn Scanner.closed_draft(self) -> read Draft? {
+  if @has_section { @readings.closed_draft() } else { none }
 }
 
 // Reads as far as the end of the next section, or else all of the chunk, and returns the number of
