@@ -7,6 +7,7 @@ import ./allowance { Allowance }
 import ./alphabet { symbol_set }
 import ./buffer { Buffer, max_text }
 import ./byte_class { class_of, cut_last_line }
+import ./excerpt { Excerpt }
 import ./prefix { LineSymbols, Spelling }
 import ./scanner { Scanner }
 import ./section { Draft, Place, Section, closer, opener, spare_sign }
@@ -44,12 +45,6 @@ pub fn Guesser.section(self) -> Section? {
   @draft.section()
 }
 
-// Whatever was added to a section, it has a digit and then a comma. Most talk in braces hasn't.
-pub fn has_number(text: [u8]) -> Bool {
-  (_, some(inside)) = text.cut_last(opener) else return false
-  inside.cut_last(',') is (before, some(_)) and before.any(byte => byte.is_digit())
-}
-
 // Returns whether a new scanner finds a section in the text, if a closing brace follows it.
 pub fn Guesser.scan(edit self, text: [u8], edit allowance: Allowance) -> Bool {
   require text.size <= max_text
@@ -62,38 +57,34 @@ pub fn Guesser.scan(edit self, text: [u8], edit allowance: Allowance) -> Bool {
   true
 }
 
-// Takes the text up to a closing brace, and returns whether it ends with a section.
-pub fn Guesser.close(edit self, text: [u8], edit allowance: Allowance) -> Bool {
-  require text.size <= max_text
-
-  (lead, some(inside)) = text.cut_last(opener) else return false
-  @sifted.sift(inside, [], (_, class) => class is :symbol | :line_end)
+// Returns whether the excerpt ends with a section.
+pub fn Guesser.close(edit self, excerpt: Excerpt, edit allowance: Allowance) -> Bool {
+  @sifted.sift(excerpt.inside(), [], (_, class) => class is :symbol | :line_end)
   if @close_without_line_starts(edit allowance) { return true }
 
-  near = text[start_of_last_symbols(lead, max_guess)..]
-  if @close_without_echoes(near, :ignored, edit allowance) { return true }
+  if @close_without_echoes(excerpt.with_short_lead(max_guess), :ignored, edit allowance) {
+    return true
+  }
 
   // If the data has the prefix's symbols too, its marks tell the two apart.
   longest = @longest_useful_echo() else return false
-  start = start_of_last_symbols(lead, longest)
-  if @close_without_echoes(text[start..], :all_but([]), edit allowance) { return true }
+  near = excerpt.with_short_lead(longest)
+  if @close_without_echoes(near, :all_but([]), edit allowance) { return true }
 
   // If marks were added last, they start every line, and can be taken off again.
-  line = if cut_last_line(text) is some((_, last)) { last } else { [] }
+  line = if cut_last_line(excerpt.text) is some((_, last)) { last } else { [] }
   for at, byte in line[..line.find_in_or_end(symbol_set)] {
     if allowance.is_spent() { return false }
     if class_of(byte) != :mark { continue }
-    if @close_without_echoes(text[start..], :all_but(line[..at + 1]), edit allowance) {
-      return true
-    }
+    if @close_without_echoes(near, :all_but(line[..at + 1]), edit allowance) { return true }
   }
 
   // If they've been wrapped too, the prefix can still be told by a mark that only it has.
   var is_tried = [false; 256]
-  for byte in lead[start..] {
+  for byte in near.lead() {
     if allowance.is_spent() { return false }
     if class_of(byte) != :mark or replace(edit is_tried[byte], true) { continue }
-    if @close_without_echoes(text[start..], :only(byte), edit allowance) { return true }
+    if @close_without_echoes(near, :only(byte), edit allowance) { return true }
   }
 
   false
@@ -101,13 +92,11 @@ pub fn Guesser.close(edit self, text: [u8], edit allowance: Allowance) -> Bool {
 
 // A quote mark that has been wrapped can make some data look just like the prefix, or hide the
 // marks that would tell them apart. So this tries again with each echo in turn taken as data.
-pub fn Guesser.close_with_an_echo(edit self, text: [u8], edit allowance: Allowance) -> Bool {
-  require text.size <= max_text
-
-  near = text[start_of_last_symbols(text.cut_last(opener).0, max_guess)..]
+pub fn Guesser.close_with_an_echo(edit self, excerpt: Excerpt, edit allowance: Allowance) -> Bool {
+  near = excerpt.with_short_lead(max_guess)
   for marks in [Marks.ignored, :all_but([])] {
     if allowance.is_spent() { return false }
-    @sift(near, marks, edit allowance)
+    @sift(near.text, marks, edit allowance)
     (lead, some(inside)) = @sifted.text().cut_last(opener) else return false
     edit echoes = @echoes[..inside.size]
     for at in 0..inside.size { echoes[at] = shared_ending(lead, inside[..at + 1]) }
@@ -140,20 +129,6 @@ fn Guesser.longest_useful_echo(self) -> u8? {
   if may_begin and echoes.max() is some(longest) and longest > 0 { longest } else { none }
 }
 
-// Returns where the last `count` symbols of the text begin, along with all that stands between them
-// and the symbol before.
-fn start_of_last_symbols(text: [u8], count: Int) -> Size {
-  claim result <= text.size
-
-  var seen = 0
-  for at, byte in reverse text {
-    if symbol_set.has(byte) { seen += 1 }
-    if seen > count { return at + 1 }
-  }
-
-  0
-}
-
 // Whatever the prefix is, the section's second line begins with it. So each start of that line is
 // tried as the prefix of all the later lines.
 fn Guesser.close_without_line_starts(edit self, edit allowance: Allowance) -> Bool {
@@ -181,13 +156,11 @@ fn Guesser.close_without_line_starts(edit self, edit allowance: Allowance) -> Bo
 // too. Only the marks that its line was quoted with before it was cut can come between the two.
 fn Guesser.close_without_echoes(
   edit self,
-  text: [u8],
+  excerpt: Excerpt,
   marks: Marks,
   edit allowance: Allowance,
 ) -> Bool {
-  require text.size <= max_text
-
-  @sift(text, marks, edit allowance)
+  @sift(excerpt.text, marks, edit allowance)
   (lead, some(inside)) = @sifted.text().cut_last(opener) else return false
   for last in reverse 0..lead.size {
     for at in 0..inside.size {

@@ -7,7 +7,8 @@ import ./allowance { Allowance }
 import ./alphabet { symbol_set }
 import ./buffer { Buffer }
 import ./byte_class { class_of, cut_last_line, each_line, line_ends }
-import ./guesser { Guesser, has_number }
+import ./excerpt { Excerpt }
+import ./guesser { Guesser }
 import ./section { closer, opener }
 
 // Up to this many pieces of any widths are looked for around a reply of any length.
@@ -26,22 +27,14 @@ type Choice = all_but(from: Int, to: Int) | shaped(width: Size, words: Size?) | 
 // Returns whether the guesser finds a section once some lines of the text are left out. `kept` is
 // room to work in.
 pub fn close_without_replies(
-  text: [u8],
+  excerpt: Excerpt,
   edit kept: Buffer,
   edit guesser: Guesser,
   edit allowance: Allowance,
 ) -> Bool {
-  opener_at = text.find_last(opener) else return false
-  if scan_without_first_marks(
-    text[..opener_at],
-    text[opener_at..],
-    edit kept,
-    edit guesser,
-    edit allowance,
-  ) {
-    return true
-  }
+  if scan_without_first_marks(excerpt, edit kept, edit guesser, edit allowance) { return true }
 
+  Excerpt { text, opener_at } = excerpt
   var is_found = false
 
   // A wrap may have moved the prefix to an earlier line, so a reply can also part it from the
@@ -56,9 +49,9 @@ pub fn close_without_replies(
       allowance.spend(text.size)
       parts.keep(choice, edit kept)
       is_found = kept.text().size < text.size
-        and has_number(kept.text())
-        and (guesser.scan(kept.text(), edit allowance)
-          or guesser.close(kept.text(), edit allowance))
+        and Excerpt.of(kept.text()) is some(rest)
+        and rest.has_number()
+        and (guesser.scan(kept.text(), edit allowance) or guesser.close(rest, edit allowance))
       is_found or allowance.is_spent()
     })
   }
@@ -69,19 +62,19 @@ pub fn close_without_replies(
 // The scanner tells a reply by its lacking the prefix. But marks that a line had before it was cut
 // look like the end of its prefix, and the later pieces lack those too.
 fn scan_without_first_marks(
-  lead: [u8],
-  rest: [u8],
+  excerpt: Excerpt,
   edit kept: Buffer,
   edit guesser: Guesser,
   edit allowance: Allowance,
 ) -> Bool {
+  lead = excerpt.lead()
   for at, byte in reverse lead {
     class = class_of(byte)
     if class == :blank { continue }
     if class is not :mark | :close or allowance.is_spent() { break }
     kept.clear()
     kept.add(lead[..at])
-    kept.add(rest)
+    kept.add(excerpt.text[excerpt.opener_at..])
     if guesser.scan(kept.text(), edit allowance) { return true }
   }
 

@@ -4,12 +4,12 @@
 must not panic
 
 import ./allowance { Allowance, max_savings }
-import ./alphabet { symbol_set }
 import ./buffer { Buffer, max_lead }
 import ./byte_class { cut_last_line }
-import ./guesser { Guesser, has_number }
+import ./excerpt { Excerpt }
+import ./guesser { Guesser }
 import ./replies { close_without_replies }
-import ./section { Section, closer, opener, spare_sign }
+import ./section { Section, closer, opener }
 
 // A wrap may leave hundreds of closing braces among a section's data. This many are tried as its
 // end, and the slower searches are made at the first few.
@@ -111,28 +111,22 @@ fn Salvage.forget(edit self) {
 fn Salvage.search(edit self) -> Bool {
   opener_at = @opener_at else return false
   text = @recent.text()
-  inside = text.slice(opener_at + 1, text.size) else return false
+  if opener_at >= text.size { return false }
+  excerpt = Excerpt { text, opener_at }
   if @tries >= max_tries { return false }
-  if @tries > 0 and (@allowance.is_spent() or is_quoting_closer(inside, edit @allowance)) {
+  if @tries > 0
+      and (@allowance.is_spent() or is_quoting_closer(excerpt.inside(), edit @allowance)) {
     return false
   }
 
   @tries += 1
   @allowance.spend(text.size)
-  if not has_number(text) { return false }
-  if @guesser.close(text, edit @allowance) { return true }
-  edit allowance = if starts_like_section(inside) { @allowance } else { @for_doubtful }
+  if not excerpt.has_number() { return false }
+  if @guesser.close(excerpt, edit @allowance) { return true }
+  edit allowance = if excerpt.starts_like_section() { @allowance } else { @for_doubtful }
   if @tries > max_full_tries or repeats_closer_above(text) { return false }
-  close_without_replies(text, edit @kept, edit @guesser, edit allowance)
-    or @guesser.close_with_an_echo(text, edit allowance)
-}
-
-// Whether the text starts with a number, a comma and a run of symbols, as talk hardly ever does.
-fn starts_like_section(inside: [u8]) -> Bool {
-  (number, some(rest)) = inside.span(symbol_set).cut(',') else return false
-  (number.strip_prefix([spare_sign]) else number).parse_digits(10) is not none
-    and rest.size >= 8
-    and rest.any(symbol => symbol.is_letter())
+  close_without_replies(excerpt, edit @kept, edit @guesser, edit allowance)
+    or @guesser.close_with_an_echo(excerpt, edit allowance)
 }
 
 // Whether a closing brace after this text is just a quote mark, since the line above starts the
