@@ -4,6 +4,7 @@ must not panic
 
 import ./alphabet { symbol_set }
 import ./buffer { max_text }
+import ./byte_class { cut_last_line }
 import ./section { opener, spare_sign }
 
 // It runs up to a closing brace, which isn't part of it. `opener_at` is its last opening one.
@@ -20,6 +21,11 @@ pub fn Excerpt.of(text: [u8]) -> Excerpt? {
 pub fn Excerpt.lead(self) -> [u8] { @text[..@opener_at] }
 
 pub fn Excerpt.inside(self) -> [u8] { @text[@opener_at + 1..] }
+
+// It's empty if the text has no line break.
+pub fn Excerpt.last_line(self) -> [u8] {
+  if cut_last_line(@text) is some((_, last)) { last } else { [] }
+}
 
 // Keeps just the last `count` symbols of the lead, along with all that stands between them and the
 // symbol before.

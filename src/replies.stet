@@ -1,14 +1,13 @@
 // A reply inside a cut line can look just like its pieces, as a signature does. But it has lines of
 // its own, so the section is read again with each likely choice of lines left out.
+// guesses.stet gives the order of the choices.
 
 must not panic
 
-import ./allowance { Allowance }
 import ./alphabet { symbol_set }
 import ./buffer { Buffer }
-import ./byte_class { class_of, cut_last_line, each_line, line_ends }
+import ./byte_class { cut_last_line, each_line, line_ends }
 import ./excerpt { Excerpt }
-import ./guesser { Guesser }
 import ./section { closer, opener }
 
 // Up to this many pieces of any widths are looked for around a reply of any length.
@@ -17,68 +16,30 @@ const max_pieces = 128
 // If no more lines than this are in doubt, every choice of them is tried.
 const max_free_lines = 10
 
-// A section's text, up to its closing brace. Replies are looked for in the middle lines.
-data Parts { first: [u8], middle: [u8], last: [u8] }
+// Where replies are looked for. A wrap may have moved the prefix to an earlier line than the
+// opening brace, so a reply can also part those two.
+pub type Region = inside | also_before
+
+// An excerpt's text. Replies are looked for in the middle lines.
+pub type Parts { first: [u8], middle: [u8], last: [u8] }
 
 // Which of the lines in doubt to keep, counting them from 0. Blank lines and the one with the
 // opening brace are never in doubt.
-type Choice = all_but(from: Int, to: Int) | shaped(width: Size, words: Size?) | set_in(bits: u64)
+pub type Choice =
+  | all_but(from: Int, to: Int)
+  | shaped(width: Size, words: Size?)
+  | set_in(bits: u64)
 
-// Returns whether the guesser finds a section once some lines of the text are left out. `kept` is
-// room to work in.
-pub fn close_without_replies(
-  excerpt: Excerpt,
-  edit kept: Buffer,
-  edit guesser: Guesser,
-  edit allowance: Allowance,
-) -> Bool {
-  if scan_without_first_marks(excerpt, edit kept, edit guesser, edit allowance) { return true }
-
-  Excerpt { text, opener_at } = excerpt
-  var is_found = false
-
-  // A wrap may have moved the prefix to an earlier line, so a reply can also part it from the
-  // brace.
-  lead_at = end_of_previous_section(text[..opener_at])
-  has_talk_before =
-    parts_of(text[..opener_at], lead_at) is some(lead) and not lead.middle.trim().is_empty()
-  for from in [opener_at, lead_at][..if has_talk_before { 2 } else { 1 }] {
-    if is_found or allowance.is_spent() { break }
-    parts = parts_of(text, from) else continue
-    parts.try_choices(choice => {
-      allowance.spend(text.size)
-      parts.keep(choice, edit kept)
-      is_found = kept.text().size < text.size
-        and Excerpt.of(kept.text()) is some(rest)
-        and rest.has_number()
-        and (guesser.scan(kept.text(), edit allowance) or guesser.close(rest, edit allowance))
-      is_found or allowance.is_spent()
-    })
+// Returns none if there are no lines to look at in that region.
+pub fn Parts.of(excerpt: Excerpt, region: Region) -> Parts? {
+  match region {
+    :inside => parts_of(excerpt.text, excerpt.opener_at)
+    :also_before => {
+      from = end_of_previous_section(excerpt.lead())
+      lead = try parts_of(excerpt.lead(), from)
+      if lead.middle.trim().is_empty() { none } else { parts_of(excerpt.text, from) }
+    }
   }
-
-  is_found
-}
-
-// The scanner tells a reply by its lacking the prefix. But marks that a line had before it was cut
-// look like the end of its prefix, and the later pieces lack those too.
-fn scan_without_first_marks(
-  excerpt: Excerpt,
-  edit kept: Buffer,
-  edit guesser: Guesser,
-  edit allowance: Allowance,
-) -> Bool {
-  lead = excerpt.lead()
-  for at, byte in reverse lead {
-    class = class_of(byte)
-    if class == :blank { continue }
-    if class is not :mark | :close or allowance.is_spent() { break }
-    kept.clear()
-    kept.add(lead[..at])
-    kept.add(excerpt.text[excerpt.opener_at..])
-    if guesser.scan(kept.text(), edit allowance) { return true }
-  }
-
-  false
 }
 
 // Returns 0 unless the text still has the end of one, as it does if that section was lost.
@@ -99,15 +60,17 @@ fn parts_of(text: [u8], from: Size) -> Parts? {
   Parts { first, middle: try text.slice(first.size, earlier.size + 1), last }
 }
 
-// Passes on the likeliest choices first, until `is_done` returns true.
-fn Parts.try_choices(self, is_done: fn(Choice) -> Bool) {
+pub fn Parts.count_in_doubt(self) -> Size {
   var count: Size = 0
   each_line(@middle, line => if is_in_doubt(line) { count += 1 })
-  var is_over = count == 0 or is_done(:all_but(0, count))
+  count
+}
 
-  // Cutting at one width leaves the middle pieces alike, however many replies are among them. For
-  // each width, there's a bit for each number of words that has been tried.
-  var tried = [u16(0); 256]
+// Cutting at one width leaves the middle pieces alike, however many replies are among them. Like
+// the other offers, this goes on until `is_done` returns true, and returns whether it did.
+pub fn Parts.offer_each_shape(self, is_done: fn(Choice) -> Bool) -> Bool {
+  // For each width, there's a bit for each number of words that has been tried.
+  var tried = [u16(0); 256], is_over = false
   each_line(@middle, line => {
     if is_over or not is_in_doubt(line) or line.size >= tried.size { return }
     words = word_count(line)
@@ -117,32 +80,53 @@ fn Parts.try_choices(self, is_done: fn(Choice) -> Bool) {
       or ((earlier & bit) == 0 and is_done(:shaped(line.size, words)))
   })
 
-  if is_over { return }
+  is_over
+}
 
-  // Otherwise, any one run of lines may be a reply. It's found sooner by the number of pieces if
-  // those are few, and by its own length if that's small, so the two ways take turns.
+// Any one run of the `count` lines in doubt may be a reply. It's found sooner by the number of
+// pieces that it leaves if those are few, and by its own length if that's small, so the two ways
+// take turns.
+pub fn offer_each_run(count: Size, is_done: fn(Choice) -> Bool) -> Bool {
   var length = 1
   for pieces in 1..=min(count - 1, max_pieces) {
     for from in 0..=pieces {
-      if is_done(:all_but(from, from + count - pieces)) { return }
+      if is_done(:all_but(from, from + count - pieces)) { return true }
     }
 
-    if pieces * pieces / (4 * length) < count { continue }
+    if not is_turn_of_length(length, pieces, count) { continue }
     for from in 0..=count - length {
-      if is_done(:all_but(from, from + length)) { return }
+      if is_done(:all_but(from, from + length)) { return true }
     }
 
     length += 1
   }
 
-  // It takes three lines to have two replies.
-  if not (3 <= count <= max_free_lines) { return }
-  for bits in 0..1 << count {
-    if is_done(:set_in(u64(bits))) { return }
-  }
+  false
 }
 
-fn Parts.keep(self, choice: Choice, edit kept: Buffer) {
+// Going by length gets one guess for every two that go by pieces. The round for p pieces makes
+// about p guesses, so those rounds have made about pieces * pieces / 2 in all. Each round for a
+// length makes about `count`, and their share has to cover `length` such rounds.
+fn is_turn_of_length(length: Int, pieces: Int, count: Size) -> Bool {
+  require length >= 1, 1 <= pieces <= max_pieces
+
+  guesses_by_pieces = pieces * pieces / 2
+  share = guesses_by_pieces / 2
+  share / length >= count
+}
+
+// This finds several replies, which it takes three lines to have.
+pub fn offer_each_subset(count: Size, is_done: fn(Choice) -> Bool) -> Bool {
+  if not (3 <= count <= max_free_lines) { return false }
+  for bits in 0..1 << count {
+    if is_done(:set_in(u64(bits))) { return true }
+  }
+
+  false
+}
+
+// Fills `kept` with the text that the choice leaves.
+pub fn Parts.keep(self, choice: Choice, edit kept: Buffer) {
   kept.clear()
   kept.add(@first)
   var index: Size = 0

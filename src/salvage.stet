@@ -8,7 +8,7 @@ import ./buffer { Buffer, max_lead }
 import ./byte_class { cut_last_line }
 import ./excerpt { Excerpt }
 import ./guesser { Guesser }
-import ./replies { close_without_replies }
+import ./guesses { try_quick_guesses, try_slow_guesses }
 import ./section { Section, closer, opener }
 
 // A wrap may leave hundreds of closing braces among a section's data. This many are tried as its
@@ -122,11 +122,10 @@ fn Salvage.search(edit self) -> Bool {
   @tries += 1
   @allowance.spend(text.size)
   if not excerpt.has_number() { return false }
-  if @guesser.close(excerpt, edit @allowance) { return true }
+  if try_quick_guesses(excerpt, edit @guesser, edit @allowance) { return true }
   edit allowance = if excerpt.starts_like_section() { @allowance } else { @for_doubtful }
   if @tries > max_full_tries or repeats_closer_above(text) { return false }
-  close_without_replies(excerpt, edit @kept, edit @guesser, edit allowance)
-    or @guesser.close_with_an_echo(excerpt, edit allowance)
+  try_slow_guesses(excerpt, edit @guesser, edit @kept, edit allowance)
 }
 
 // Whether a closing brace after this text is just a quote mark, since the line above starts the
