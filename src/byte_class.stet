@@ -35,7 +35,7 @@ pub const line_ends = ascii_set_where(byte => class_of(byte) == :line_end)
 
 // Returns the lines before the text's last, and that one, unless it has only one.
 pub fn cut_last_line(text: [u8]) -> ([u8], [u8])? {
-  at = try text.find_last_where(byte => line_ends.has(byte))
+  at = try text.find_last_where(byte => class_of(byte) == :line_end)
   (text[..at], text[at + 1..])
 }
 

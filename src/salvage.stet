@@ -5,19 +5,11 @@ must not panic
 
 import ./allowance { Allowance, max_savings }
 import ./buffer { Buffer, max_lead }
-import ./byte_class { cut_last_line }
+import ./closers { Closers }
 import ./excerpt { Excerpt }
 import ./guesser { Guesser }
 import ./guesses { try_quick_guesses, try_slow_guesses }
 import ./section { Section, closer, opener }
-
-// A wrap may leave hundreds of closing braces among a section's data. This many are tried as its
-// end, and the slower searches are made at the first few.
-const max_tries = 1024
-const max_full_tries = 16
-
-// This many lines before a closing brace show whether they're quoted with one.
-const sample_lines = 8
 
 const line_size = 72  // of a section that's had no edits
 
@@ -25,7 +17,7 @@ const line_size = 72  // of a section that's had no edits
 pub type Salvage {
   recent: Buffer,
   opener_at: Size? = none,
-  tries: Size = 0,  // at the closing braces since the opening one
+  closers: Closers,
   kept: Buffer,
   guesser: Guesser,
   allowance: Allowance,
@@ -39,6 +31,7 @@ pub type Salvage {
 pub fn Salvage.new() -> Salvage {
   Salvage {
     recent: Buffer.new(),
+    closers: Closers.new(),
     kept: Buffer.new(),
     guesser: Guesser.new(),
     allowance: Allowance.new(max_savings),
@@ -81,7 +74,7 @@ fn Salvage.keep(edit self, text: [u8]) {
   @recent.add(text[..at])
   @recent.keep_ends(max_lead / 2 - 1)  // A long reply may part the prefix from the brace.
   @opener_at = @recent.text().size
-  @tries = 0
+  @closers = Closers.new()
   @allowance.begin_section()
   @for_doubtful.begin_section()
   @recent.add(text[at..])
@@ -107,57 +100,16 @@ fn Salvage.forget(edit self) {
   @opener_at = none
 }
 
-// Returns whether the recent text ends with a section. Its first closing brace is always tried.
+// Returns whether the recent text ends with a section.
 fn Salvage.search(edit self) -> Bool {
   opener_at = @opener_at else return false
   text = @recent.text()
   if opener_at >= text.size { return false }
   excerpt = Excerpt { text, opener_at }
-  if @tries >= max_tries { return false }
-  if @tries > 0
-      and (@allowance.is_spent() or is_quoting_closer(excerpt.inside(), edit @allowance)) {
-    return false
-  }
-
-  @tries += 1
-  @allowance.spend(text.size)
-  if not excerpt.has_number() { return false }
+  effort = @closers.weigh(excerpt, edit @allowance)
+  if effort == :no_guesses { return false }
   if try_quick_guesses(excerpt, edit @guesser, edit @allowance) { return true }
+  if effort == :quick_guesses { return false }
   edit allowance = if excerpt.starts_like_section() { @allowance } else { @for_doubtful }
-  if @tries > max_full_tries or repeats_closer_above(text) { return false }
   try_slow_guesses(excerpt, edit @guesser, edit @kept, edit allowance)
-}
-
-// Whether a closing brace after this text is just a quote mark, since the line above starts the
-// same way, and so does each of the last few that has one. One line isn't enough to go by.
-fn is_quoting_closer(text: [u8], edit allowance: Allowance) -> Bool {
-  (before, last) = cut_last_line(text) else return false
-  if not repeats_closer_above(text) { return false }
-  var earlier = before, alike = 0
-  for _ in 0..sample_lines {
-    (rest, line) = cut_last_line(earlier) else {
-      allowance.spend(earlier.size)
-      break
-    }
-
-    allowance.spend(line.size)
-    earlier = rest
-    if not line.has(closer) { continue }
-    if not has_closer_after(line, last) { return false }
-    alike += 1
-  }
-
-  alike >= 2
-}
-
-// Whether the line above has a closing brace in the same place, which is then most likely a quote
-// mark. Searching hard there would leave nothing for the section's real end.
-fn repeats_closer_above(text: [u8]) -> Bool {
-  (before, last) = cut_last_line(text) else return false
-  lines = before.trim_end()
-  has_closer_after(if cut_last_line(lines) is some((_, above)) { above } else { lines }, last)
-}
-
-fn has_closer_after(line: [u8], start: [u8]) -> Bool {
-  line.starts_with(start) and line.get(start.size) == closer
 }
