@@ -7,17 +7,29 @@
 must not panic
 
 import ./allowance { Allowance }
+import ./budget { Budget }
 import ./buffer { Buffer }
+import ./closers { Effort }
 import ./excerpt { Excerpt }
 import ./guesser { Guesser, max_guess }
 import ./replies { Choice, Parts, Region }
 
-// These guess that a prefix is all that's in the way.
-pub fn try_quick_guesses(
+// `kept` is room to work in.
+pub fn try_in_order(
   excerpt: Excerpt,
+  effort: Effort,
   edit guesser: Guesser,
-  edit allowance: Allowance,
+  edit kept: Buffer,
+  edit budget: Budget,
 ) -> Bool {
+  if effort == :no_guesses { return false }
+  if try_quick_guesses(excerpt, edit guesser, edit budget.general) { return true }
+  effort == :all_guesses
+    and try_slow_guesses(excerpt, edit guesser, edit kept, edit budget.for_slow_guesses(excerpt))
+}
+
+// These guess that a prefix is all that's in the way.
+fn try_quick_guesses(excerpt: Excerpt, edit guesser: Guesser, edit allowance: Allowance) -> Bool {
   if guesser.try_unmoved_prefix(excerpt, edit allowance)
       or guesser.try_moved_prefix(excerpt.with_short_lead(max_guess), :ignored, edit allowance) {
     return true
@@ -30,9 +42,8 @@ pub fn try_quick_guesses(
     or guesser.try_moved_prefix_by_each_mark(near, edit allowance)
 }
 
-// These guess that there's a reply too, or data that looks like the prefix. `kept` is room to work
-// in.
-pub fn try_slow_guesses(
+// These guess that there's a reply too, or data that looks like the prefix.
+fn try_slow_guesses(
   excerpt: Excerpt,
   edit guesser: Guesser,
   edit kept: Buffer,

@@ -3,15 +3,17 @@
 
 must not panic
 
-import ./allowance { Allowance, max_savings }
+import ./budget { Budget }
 import ./buffer { Buffer, max_lead }
 import ./closers { Closers }
 import ./excerpt { Excerpt }
 import ./guesser { Guesser }
-import ./guesses { try_quick_guesses, try_slow_guesses }
+import ./guesses
 import ./section { Section, closer, opener }
 
-const line_size = 72  // of a section that's had no edits
+// A long reply may part the prefix from the opening brace, so both ends of a long lead are kept.
+// They share its room with the line break that's put between them.
+const lead_end_size = (max_lead - 1) / 2
 
 // `recent` is the text since the last opening brace, and some of what came before it.
 pub type Salvage {
@@ -20,11 +22,7 @@ pub type Salvage {
   closers: Closers,
   kept: Buffer,
   guesser: Guesser,
-  allowance: Allowance,
-
-  // Most text in braces is talk, such as source code. So unless it starts like a section, the
-  // slower searches of it are paid for from here, and only the sections that are found add to this.
-  for_doubtful: Allowance,
+  budget: Budget,
   has_section: Bool = false,
 }
 
@@ -34,8 +32,7 @@ pub fn Salvage.new() -> Salvage {
     closers: Closers.new(),
     kept: Buffer.new(),
     guesser: Guesser.new(),
-    allowance: Allowance.new(max_savings),
-    for_doubtful: Allowance.new(max_savings / 4),
+    budget: Budget.new(),
   }
 }
 
@@ -52,18 +49,12 @@ pub fn Salvage.read(edit self, text: [u8]) -> Size {
   if at == text.size { return at }
 
   // Some people quote with a closing brace, so the section may still end at a later one.
-  if @has_section {
-    @for_doubtful.earn(max(@recent.text().size - (@opener_at else 0), 0))
-    @forget()
-  } else {
-    @keep([closer])
-  }
-
+  if @has_section { @forget() } else { @keep([closer]) }
   at + 1
 }
 
 fn Salvage.keep(edit self, text: [u8]) {
-  @allowance.earn(text.size)
+  @budget.earn_for_text(text.size)
   at = text.find_last(opener) else return @recent.add(text)
 
   // No prefix has an opening brace, so nothing is needed from before the previous one.
@@ -72,11 +63,10 @@ fn Salvage.keep(edit self, text: [u8]) {
   }
 
   @recent.add(text[..at])
-  @recent.keep_ends(max_lead / 2 - 1)  // A long reply may part the prefix from the brace.
+  @recent.keep_ends(lead_end_size)
   @opener_at = @recent.text().size
   @closers = Closers.new()
-  @allowance.begin_section()
-  @for_doubtful.begin_section()
+  @budget.begin_section()
   @recent.add(text[at..])
 }
 
@@ -90,8 +80,7 @@ pub fn Salvage.section(self) -> Section? {
 
 // Forgets the text so far, since the scanner has read a section.
 pub fn Salvage.skip_section(edit self) {
-  @allowance.earn(line_size)
-  @for_doubtful.earn(line_size)
+  @budget.earn_for_scanned_section()
   @forget()
 }
 
@@ -106,10 +95,8 @@ fn Salvage.search(edit self) -> Bool {
   text = @recent.text()
   if opener_at >= text.size { return false }
   excerpt = Excerpt { text, opener_at }
-  effort = @closers.weigh(excerpt, edit @allowance)
-  if effort == :no_guesses { return false }
-  if try_quick_guesses(excerpt, edit @guesser, edit @allowance) { return true }
-  if effort == :quick_guesses { return false }
-  edit allowance = if excerpt.starts_like_section() { @allowance } else { @for_doubtful }
-  try_slow_guesses(excerpt, edit @guesser, edit @kept, edit allowance)
+  effort = @closers.weigh(excerpt, edit @budget.general)
+  is_found = guesses.try_in_order(excerpt, effort, edit @guesser, edit @kept, edit @budget)
+  if is_found { @budget.earn_for_guessed_section(text.size - opener_at) }
+  is_found
 }
