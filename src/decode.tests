@@ -3,6 +3,7 @@ import sim
 import system { FakeDisk }
 import ./mail { Glued, Quote, QuoteMark, Width, fold, quote, refill }
 import ./report
+import ./encode
 
 with Fs, Disk, FileInfo, FileControl = FakeDisk.new()
 

@@ -7,10 +7,11 @@ import ./encode { Sending, SpareCount }
 import ./links
 import ./piped
 import ./report
+import ./save
 import ./selection
 
 // A file is only ever saved by the function that checks its block first.
-claim never uses file_changes.save_many except [decode.recover]
+claim never uses file_changes.save_many except [save.recover]
 
 // That's the only way in which it changes a file that has a name, and it never asks to replace one.
 claim never uses files except [

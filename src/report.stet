@@ -1,8 +1,8 @@
 // Words what became of a block, in one line that begins with "whole" or "damaged".
 import ./block { Damage, Span }
-import ./decode { Outcome }
 import ./file_name
 import ./heading { Heading }
+import ./save { Outcome }
 import ./section { BlockId }
 
 pub fn line(id: BlockId, heading: read Heading?, outcome: Outcome) -> Text {
