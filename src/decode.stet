@@ -2,31 +2,21 @@
 import io
 import ./block { Block, Span }
 import ./blocks { Blocks }
+import ./finder { Finder }
 import ./heading { Heading }
 import ./mend
-import ./salvage { Salvage }
 import ./save { Outcome, recover }
-import ./scanner { Scanner }
-import ./section { BlockId, Section, closer, full_size }
+import ./section { BlockId, Section, full_size }
 import ./spares { GroupId, Spares }
 import ./spool { Spool }
 
-pub type Decoder {
-  folder: io.Folder,
-  scanner: Scanner,
-  salvage: Salvage,
-  spool: Spool,
-  spares: Spares,
-  blocks: Blocks,
-}
-  claim @scanner.is_in_step()
+pub type Decoder { folder: io.Folder, finder: Finder, spool: Spool, spares: Spares, blocks: Blocks }
 
 pub fn Decoder.new(folder: Path) -> Decoder {
   opened = io.Folder.open_or_create(folder)
   Decoder {
     folder: opened,
-    scanner: Scanner.new(),
-    salvage: Salvage.new(),
+    finder: Finder.new(),
     spool: Spool.new(folder),
     spares: Spares.new(folder),
     blocks: Blocks.new(),
@@ -44,33 +34,7 @@ pub fn Decoder.read(edit self, take message: io.Reader) {
 }
 
 fn Decoder.scan(edit self, chunk: [u8]) {
-  // The scanner gets every byte, once and in order.
-  claim if succeeds { @scanner.text == old @scanner.text + chunk }
-
-  var at = 0
-  while at < chunk.size {
-    text = chunk[at..at + @scanner.read(chunk[at..])]
-    at += text.size
-
-    // The scanner stops at a section's closing brace. Any other brace may end one that it lost.
-    found = @scanner.section()
-    var rest = if found is none { text } else { up_to_last_closer(text[..text.size - 1]) }
-    while not rest.is_empty() {
-      rest = rest[@salvage.read(rest)..]
-      if @salvage.section() is some(section) {
-        add_section(section, edit @blocks, edit @spool, edit @spares)
-      }
-    }
-
-    if found is some(section) {
-      @salvage.skip_section()
-      add_section(section, edit @blocks, edit @spool, edit @spares)
-    }
-  }
-}
-
-fn up_to_last_closer(text: [u8]) -> [u8] {
-  if text.find_last(closer) is some(at) { text[..at + 1] } else { [] }
+  @finder.read(chunk, section => add_section(section, edit @blocks, edit @spool, edit @spares))
 }
 
 fn add_section(section: Section, edit blocks: Blocks, edit spool: Spool, edit spares: Spares) {
