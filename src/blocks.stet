@@ -27,21 +27,35 @@ spec fn Blocks.has_rival(self, id: BlockId) -> Bool {
 
 pub fn Blocks.new() -> Blocks { Blocks { by_id: Map() } }
 
-// With none, it only notes that there's such a block. That's all that a spare line shows here, or a
-// section 0 that can't be read as a heading.
-pub fn Blocks.add_heading(edit self, id: BlockId, take heading: Heading?) {
+pub fn Blocks.with_id(self, id: BlockId) -> read Block {
+  @by_id.get(id) else panic("no block is ever forgotten")
+}
+
+// Only notes that there's such a block. That's all that a spare line shows here, or a section 0
+// that can't be read as a heading.
+pub fn Blocks.add_id(edit self, id: BlockId) {
+  claim every any_id: BlockId { @arrivals(any_id) == (old self).arrivals(any_id) }
+  claim @by_id.has(id) and @heading_of(id) == (old self).heading_of(id)
+  claim @has_rival(id) == (old self).has_rival(id)
+  claim every other: BlockId {
+    other == id or identical(@by_id.get(other), (old @by_id).get(other))
+  }
+
+  _ = @by_id.get_or_insert_by(id, () => Block.new())
+}
+
+pub fn Blocks.add_heading(edit self, id: BlockId, take heading: Heading) {
   claim every any_id: BlockId { @arrivals(any_id) == (old self).arrivals(any_id) }
 
   // It's noted in its own block, where it's the first heading or is compared with the first.
   claim @by_id.has(id) and @heading_of(id) == ((old self).heading_of(id) else old heading)
-  claim @has_rival(id)
-    == ((old self).has_rival(id) or (old heading is not none and @heading_of(id) != old heading))
+  claim @has_rival(id) == ((old self).has_rival(id) or @heading_of(id) != old heading)
   claim every other: BlockId {
     other == id or identical(@by_id.get(other), (old @by_id).get(other))
   }
 
   edit block = @by_id.get_or_insert_by(id, () => Block.new())
-  if take heading is some(parsed) { block.add_heading(parsed) }
+  block.add_heading(heading)
 }
 
 // Returns the spool's slot for the section's bytes, or none if it has one already.

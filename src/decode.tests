@@ -3,6 +3,8 @@ import sim
 import system { FakeDisk }
 import ./mail { Glued, Quote, QuoteMark, Width, fold, quote, refill }
 import ./report
+import ./section { Section, full_size }
+import ./blocks { Blocks }
 import ./encode
 
 with Fs, Disk, FileInfo, FileControl = FakeDisk.new()
@@ -30,7 +32,7 @@ fn decoder_after(arrivals: [(u32, Int)]) -> Decoder {
 fn memory_after(arrivals: [(u32, Int)]) -> Int {
   decoder = decoder_after(arrivals)
   var copies = List<Blocks>()
-  sim.bytes_allocated(() => copies.push(decoder.blocks))
+  sim.bytes_allocated(() => copies.push(decoder.store.blocks))
 }
 
 fn in_order(count: Int) -> List<(u32, Int)> { List.filled_by(count, i => (u32(1), i + 1)) }

@@ -1,16 +1,45 @@
-// Works out which of a block's missing sections its spare lines can give back, and their bytes.
+// Gives a block back those of its missing sections that its spare lines can rebuild.
 import ./block { Block, Span, section_count }
 import ./group { GroupNumber, SectionIndex, group_bytes, group_of, group_size }
 import ./heading { Heading }
-import ./section { BlockId, Number, full_size }
-import ./spares { Spares }
+import ./section { BlockId, Number, Section, full_size }
+import ./spares { GroupId, Spares }
 import ./spool { Spool }
+import ./store { Store }
 
-pub data Rebuilt { number: Number, payload: List<u8> }
+data Rebuilt { number: Number, payload: List<u8> }
+
+// Sorts out the spare lines of every group that has a gap. This comes once, after the input has
+// ended and before any gap is filled.
+pub fn shelve_spares(edit store: Store) {
+  if store.spares.is_empty() { return }
+  var groups = List<GroupId>()
+  for id, block in store.blocks.by_id {
+    if block.damage() is some(:missing(gaps)) {
+      for group_number in groups_to_try(gaps) { groups.push((id, group_number)) }
+    }
+  }
+
+  store.spares.shelve(groups)
+}
+
+// Adds the sections that can be rebuilt to their block, and returns whether there were any.
+pub fn fill_gaps(id: BlockId, gaps: [Span], edit store: Store) -> Bool {
+  var has_rebuilt = false
+  for group_number in groups_to_try(gaps) {
+    block = store.blocks.with_id(id)
+    for rebuilt in rebuild(id, block, group_number, edit store.spool, edit store.spares) {
+      store.add(Section { block: id, number: rebuilt.number, payload: rebuilt.payload })
+      has_rebuilt = true
+    }
+  }
+
+  has_rebuilt
+}
 
 // Returns the groups in which a gap begins or ends. One that lies between those has lost all 200
 // sections, so it's beyond repair, and a forged heading can make trillions of them.
-pub fn groups_to_try(gaps: [Span]) -> List<GroupNumber> {
+fn groups_to_try(gaps: [Span]) -> List<GroupNumber> {
   var groups = List<GroupNumber>()
   for gap in gaps {
     for number in [gap.first, gap.last] {
@@ -22,7 +51,7 @@ pub fn groups_to_try(gaps: [Span]) -> List<GroupNumber> {
 }
 
 // Returns all of a group's missing sections if it has enough spare lines, and otherwise none.
-pub fn rebuild(
+fn rebuild(
   id: BlockId,
   block: Block,
   group_number: GroupNumber,
