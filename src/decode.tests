@@ -3,7 +3,7 @@ import sim
 import system { FakeDisk }
 import ./mail { Glued, Quote, QuoteMark, Width, fold, quote, refill }
 import ./report
-import ./section { Section, full_size }
+import ./section { forged, full_size }
 import ./blocks { Blocks }
 import ./encode
 
@@ -11,19 +11,8 @@ with Fs, Disk, FileInfo, FileControl = FakeDisk.new()
 
 // Full sections arrive, each as its block's id and its number, which is negative for a spare line.
 fn decoder_after(arrivals: [(u32, Int)]) -> Decoder {
-  var decoder = Decoder.new("."), line = List<u8>()
-  for (id, number) in arrivals {
-    line.clear()
-    Section {
-      block: BlockId(id),
-      number: number.abs(),
-      payload: [u8(7); full_size],
-      is_spare: number < 0,
-    }.write(edit line)
-
-    decoder.scan(line)
-  }
-
+  var decoder = Decoder.new(".")
+  for (block, number) in arrivals { decoder.scan(forged(number, [u8(7); full_size], block)) }
   decoder
 }
 
@@ -68,16 +57,11 @@ test "a long conversation takes no memory" {
 }
 
 test "spare lines take no memory, however many there are and in any order" {
-  var decoder = decoder_after([(1, 1)]), text = List<u8>()
-  for i in 0..2000 {
-    number = 200 * (i * 7 % 2000) + i % 50 + 1
-    Section { block: BlockId(1), number, payload: [u8(7); full_size], is_spare: true }.write(
-      edit text
-    )
-  }
+  var decoder = decoder_after([(1, 1)])
+  lines =
+    List.filled_by(2000, i => forged(-(200 * (i * 7 % 2000) + i % 50 + 1), [u8(7); full_size]))
 
   // The fake disk allocates as the buffer is emptied, so this stays within one bufferful.
-  lines = text.split('\n').list()
   for line in lines[500..] { decoder.scan(line) }
   expect sim.bytes_allocated(() => for line in lines[..300] { decoder.scan(line) }) == 0
 }

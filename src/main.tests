@@ -7,7 +7,7 @@ import server/scenarios {
 }
 import ./heading { Heading, digest_of }
 import ./mail { fold, quote }
-import ./section { BlockId, Section }
+import ./section { forged }
 
 const note =
   "Meet me by the old clock at noon, and bring the blue umbrella. Tell nobody, not even Bo.\n"
@@ -124,13 +124,6 @@ test "a file that's there is never replaced, and the same one isn't saved twice"
     expect read_file("out/note.txt") == note.replace("noon", "five")
     expect read_file("out/3793dffd-2-note.txt") == note
   })
-}
-
-// Returns a line whose CRC is right, whatever it says.
-fn forged(number: Int, payload: [u8]) -> Text {
-  var line = List<u8>()
-  Section { block: BlockId(1), number, payload }.write(edit line)
-  line.utf8_lossy()
 }
 
 fn forged_heading(name: Str, size: Int, contents: Str) -> Text {
@@ -510,9 +503,7 @@ test "a chosen name takes the place of a file's own" with scenarios {
 // Returns the one line that an empty file has, if its heading has exactly this name.
 fn empty_block(name: [u8]) -> CommandResult {
   heading = Heading { size: 0, digest: digest_of(sha256.Sha256.new()), name }
-  var line = List<u8>()
-  Section { block: heading.block_id(), number: 0, payload: heading.payload() }.write(edit line)
-  CommandResult { stdout: line.utf8_lossy() }
+  CommandResult { stdout: forged(0, heading.payload(), u32(heading.block_id())) }
 }
 
 test "a chosen name is used as given, and cut to 255 bytes" with scenarios {

@@ -7,7 +7,7 @@ import ./encode { SpareCount }
 import ./heading { Heading }
 import ./report
 import ./scanner { Scanner }
-import ./section { Section }
+import ./section { Section, line_of }
 
 with Fs, Disk, FileInfo, FileControl = FakeDisk.new()
 
@@ -30,12 +30,10 @@ fn send(size: Int, spare_count: SpareCount, edit rng: random.Rng) -> List<Line> 
 
 // Returns the report, and checks that f is saved exactly if it's called whole.
 fn receive(lines: [Line]) -> Text {
-  var text = List<u8>()
-  for Line { block, number, payload, is_spare } in lines {
-    Section { block, number, payload, is_spare }.write(edit text)
-  }
+  Fs.files["message"] = lines.flat_map((Line { block, number, payload, is_spare }) => {
+    copy line_of(Section { block, number, payload, is_spare }).bytes
+  })
 
-  Fs.files["message"] = text
   io.remove("out/f")
   var decoder = Decoder.new("out"), said = ""
   decoder.read(io.reader("message"))

@@ -1,6 +1,6 @@
 import random
 import ./mail { Glued, Quote, Width, fold, quote, refill }
-import ./section { BlockId, full_size }
+import ./section { forged, full_size }
 
 // The sections that were sent or found, as their numbers and payloads. A spare line's number is
 // negative.
@@ -15,14 +15,7 @@ fn random_sections(edit rng: random.Rng) -> Sections {
 }
 
 fn text_of(sections: Sections) -> Text {
-  var text = List<u8>()
-  for (number, payload) in sections {
-    Section { block: BlockId(7), number: number.abs(), payload, is_spare: number < 0 }.write(
-      edit text
-    )
-  }
-
-  text.utf8_lossy()
+  sections.map(((number, payload)) => forged(number, payload, block: 7)).join("")
 }
 
 // Scans the text in chunks of this size.

@@ -1,12 +1,20 @@
 type Payload = List<u8> where it.size <= max_payload
 
-fn line_of(section: Section) -> List<u8> {
+// The tests of other modules use these two as well.
+pub fn line_of(section: Section) -> Text {
   var line = List<u8>()
   section.write(edit line)
-  line
+  line.utf8_lossy()
 }
 
-fn symbols_of(section: Section) -> List<u8> { copy line_of(section).trim_chars(ascii_set("\{}\n")) }
+// Returns a line whose CRC is right, whatever it says. A negative number makes it a spare line.
+pub fn forged(number: Int, payload: [u8], block: u32 = 1) -> Text {
+  line_of(Section { block: BlockId(block), number: number.abs(), payload, is_spare: number < 0 })
+}
+
+fn symbols_of(section: Section) -> List<u8> {
+  copy line_of(section).bytes.trim_chars(ascii_set("\{}\n"))
+}
 
 fn is_section(symbols: [u8]) -> Bool {
   var draft = Draft.new()
@@ -17,13 +25,13 @@ fn is_section(symbols: [u8]) -> Bool {
 // The expected line was worked out with Python's zlib and base64.
 test "the format of a line" {
   expect line_of(Section { block: BlockId(0x1234_5678), number: 17, payload: "hello" })
-    == "\{17,k5hv4oLNI6TSDfrqht}\n".bytes
+    == "\{17,k5hv4oLNI6TSDfrqht}\n"
   expect line_of(Section {
     block: BlockId(0x1234_5678),
     number: 17,
     payload: "hello",
     is_spare: true,
-  }) == "\{s17,k5hv4oLNI6TScEjG8l}\n".bytes
+  }) == "\{s17,k5hv4oLNI6TScEjG8l}\n"
 }
 
 test "a full line has 72 columns at section 99,999" {
