@@ -1,13 +1,33 @@
-import random
 import sim
 import system { FakeDisk }
 import ./mail { Glued, Quote, QuoteMark, Width, fold, quote, refill }
 import ./report
 import ./section { forged, full_size }
 import ./blocks { Blocks }
-import ./encode
+import ./encode { random_block }
 
 with Fs, Disk, FileInfo, FileControl = FakeDisk.new()
+
+// Decodes the text, and returns the report. It checks that a file is saved exactly if it's called
+// whole, and has the bytes of f. The text is read as a message, or else in chunks of this size.
+pub fn receive(text: [u8], chunk_size: Int? = none) -> Text {
+  io.remove("out/f")
+  var decoder = Decoder.new("out"), said = ""
+  if chunk_size is some(size) {
+    for chunk in text.chunks(size) { decoder.scan(chunk) }
+  } else {
+    io.save("message", text, durable: false)
+    decoder.read(io.reader("message"))
+  }
+
+  decoder.finish((id, heading, outcome) => {
+    said.add(report.line(id, heading, outcome))
+    if outcome is :saved(name) | :mended(name, _) { expect io.read("out/{name}") == io.read("f") }
+  })
+
+  expect io.exists("out/f") == said.contains("whole: f")
+  said
+}
 
 // Full sections arrive, each as its block's id and its number, which is negative for a spare line.
 fn decoder_after(arrivals: [(u32, Int)]) -> Decoder {
@@ -74,34 +94,14 @@ test "spare lines between its groups don't add to what a large block keeps" {
   expect memory_after(lines) == memory_after(in_order(1))
 }
 
-// Writes a random file called f, and returns its block, which has sections 0 to 5.
-fn random_block(seed: Int, sending: encode.Sending = :plain) -> Text {
-  var rng = random.new(seed), text = List<u8>()
-  Fs.files["f"] = List.filled_by(4 * full_size + 1 + rng.below(full_size), _ => u8(rng.below(256)))
-  encode.encode(io.open("f"), "f", sending, lines => text.extend(lines))
-  text.utf8_lossy()
-}
-
-// Decodes the text in chunks of this size, and checks that what's saved is f.
-fn report_on(text: [u8], chunk_size: Int = 4096) -> Text {
-  var decoder = Decoder.new("out"), lines = ""
-  for chunk in text.chunks(chunk_size) { decoder.scan(chunk) }
-  decoder.finish((id, heading, outcome) => {
-    lines.add(report.line(id, heading, outcome))
-    if outcome is :saved(name) | :mended(name, _) { expect io.read("out/{name}") == io.read("f") }
-  })
-
-  lines
-}
-
 test "a prefix that touches the data is dropped, though talk came before it on the block's line" {
   joined = "Here it is:{random_block(1).replace("\n", "")}"
-  expect report_on(quote(fold(joined, 60), "X")) == "whole: f"
+  expect receive(quote(fold(joined, 60), "X")) == "whole: f"
 }
 
 test "a garbled section doesn't take the next ones with it" {
   joined = random_block(1).replace("\{2,", "\{2,x").replace("\n", "")
-  expect report_on(quote(fold(joined, 60), "X")) == "damaged: f: missing section 2"
+  expect receive(quote(fold(joined, 60), "X")) == "damaged: f: missing section 2"
 }
 
 // What stood between the sections before their lines were cut.
@@ -132,16 +132,16 @@ test "what stands before a section never decides whether its cut line is read" (
 
   text = quote(fold(text, width), inner.prefix)
   for style in quotes.first_items(2) { text = quote(text, style.prefix) }
-  expect report_on(text, Int(chunk_size) + 1)
+  expect receive(text, Int(chunk_size) + 1)
     == if snipped is some(number) { "damaged: f: missing section {number}" } else { "whole: f" }
 }
 
 test "a prefix is dropped though a later wrap moved it, joined it to the data or cut it in two" {
   pieces = fold(random_block(1), 40)
-  expect report_on(refill(quote(pieces, "Ann Lee> "), 200)) == "whole: f"
-  expect report_on(quote(refill(quote(pieces, "12:03 ann: "), 75), "> ")) == "whole: f"
-  expect report_on(quote(pieces, "Ann> ").replace("\n", "")) == "whole: f"
-  expect report_on(fold(quote(pieces, "Ann> "), 2)) == "whole: f"
+  expect receive(refill(quote(pieces, "Ann Lee> "), 200)) == "whole: f"
+  expect receive(quote(refill(quote(pieces, "12:03 ann: "), 75), "> ")) == "whole: f"
+  expect receive(quote(pieces, "Ann> ").replace("\n", "")) == "whole: f"
+  expect receive(fold(quote(pieces, "Ann> "), 2)) == "whole: f"
 }
 
 // Each has both a symbol and a mark. An N stands for two digits that change from line to line.
@@ -166,7 +166,7 @@ test "no change of line breaks matters, before a prefix is added or after" (
   rewraps: List<Rewrap>,
   chunk_size: u8,
 ) {
-  expect report_on(rewrapped(random_block(seed), width, style, rewraps), Int(chunk_size) + 1)
+  expect receive(rewrapped(random_block(seed), width, style, rewraps), Int(chunk_size) + 1)
     == "whole: f"
 }
 
@@ -178,7 +178,7 @@ test "no change of line breaks matters to spare lines either" (
   chunk_size: u8,
 ) {
   spare_lines = random_block(seed, :with_spares(5)).lines()[6..].join("\n")
-  expect report_on(rewrapped(spare_lines, width, style, rewraps), Int(chunk_size) + 1)
+  expect receive(rewrapped(spare_lines, width, style, rewraps), Int(chunk_size) + 1)
     == "whole: f: rebuilt sections 1-5"
 }
 
@@ -189,7 +189,7 @@ test "a quote mark loses nothing if it's added before the other edits" (
   style: Signed,
   rewraps: List<Rewrap>,
 ) {
-  expect report_on(rewrapped(quote(random_block(seed), mark.text), width, style, rewraps))
+  expect receive(rewrapped(quote(random_block(seed), mark.text), width, style, rewraps))
     == "whole: f"
 }
 
@@ -238,13 +238,13 @@ test "a wrapped quote mark may make one place in the data look just like the pre
     }
 
     edited = "{name}> {start}{mark}{end.first_bytes(3)}{prefix}{end.last_bytes(end.size - 3)}"
-    expect report_on(block.replace(line, edited)) == "whole: f"
+    expect receive(block.replace(line, edited)) == "whole: f"
   }
 }
 
 // The narrowest cuts can pass the limit of 16 KiB for a section's text, and then it may be lost.
-fn expect_whole_unless_too_long(text: Str, chunk_size: Int = 4096) {
-  report = report_on(text, chunk_size)
+fn expect_whole_unless_too_long(text: Str, chunk_size: Int? = none) {
+  report = receive(text, chunk_size)
   is_too_long = text.split('{').any(section => section.cut_last('}').0.size > 16 * 1024)
   expect report == "whole: f" or is_too_long
 }
@@ -304,7 +304,7 @@ test "any reply is dropped from a cut line, whenever the lines were quoted" (
 ) {
   pieces = fold(quote(random_block(seed), before?.text else ""), width)
   text = with_reply(quote(pieces, style?.prefix else ""), reply_of(remarks), place)
-  expect report_on(quote(text, after?.text else ""), Int(chunk_size) + 1) == "whole: f"
+  expect receive(quote(text, after?.text else ""), Int(chunk_size) + 1) == "whole: f"
 }
 
 type WideCut = Width where it >= 20
@@ -325,7 +325,7 @@ test "any reply is dropped from lines that were cut again, or whose prefix has m
   }
 
   text = with_reply(lines, reply_of(remarks), place)
-  expect report_on(quote(text, after?.text else "")) == "whole: f"
+  expect receive(quote(text, after?.text else "")) == "whole: f"
 }
 
 test "a reply is dropped from every cut of a line, and a section that lost a piece is listed" (
@@ -341,14 +341,14 @@ test "a reply is dropped from every cut of a line, and a section that lost a pie
     text.add("{fold(sent, width)}\n".replace("\n", "\n{reply_of(remarks.first_items(8))}"))
   }
 
-  expect report_on(text)
+  expect receive(text)
     == if snipped is some(number) { "damaged: f: missing section {number}" } else { "whole: f" }
 }
 
 test "a section that's lost among replies doesn't use up the time for the next ones" {
   reply = reply_of([:question, :question, :question, :question, :sentence, :dashes])
   text = fold(quote(random_block(0).replace("\{1,", "\{1,x"), "}} > "), 20)
-  expect report_on(text.replace("\n", "\n{reply}")) == "damaged: f: missing section 1"
+  expect receive(text.replace("\n", "\n{reply}")) == "damaged: f: missing section 1"
 }
 
 test "a quote mark before the cuts doesn't hide which lines lack the prefix" (
@@ -366,7 +366,7 @@ test "a quote mark before the cuts doesn't hide which lines lack the prefix" (
 test "a reply may have more lines or words than the second look can keep" {
   reply = each("Bob\n", "What is this?\n", "and so on ").repeat(10_000) + "\nBob\n"
   text = with_reply(fold(quote(random_block(1), "> "), each(7, 30, 60)), reply, 1)
-  expect report_on(quote(text, each("", "} "))) == "whole: f"
+  expect receive(quote(text, each("", "} "))) == "whole: f"
 }
 
 test "source code uses up nothing that a reply needs, once a section has been found" {
@@ -374,16 +374,16 @@ test "source code uses up nothing that a reply needs, once a section has been fo
   block = random_block(1)
   pieces = fold(quote(block, "> "), 30).replace("\n", "\nBob\n")
   narrow = fold(quote(block, "> "), 3).replace("\{\n5", "\{\nWhat is this?\nBob\n5")
-  expect report_on(code + each(pieces, narrow)) == "whole: f"
+  expect receive(code + each(pieces, narrow)) == "whole: f"
 }
 
 test "quoting with a closing brace doesn't use up the time that a long reply needs" {
   text = rewrapped(random_block(1), 26, :date, [:refill(46)])
   reply = reply_of(List.filled_by(each(200, 600), i => Remark.all[i * 7 % 10]))
-  expect report_on(quote(with_reply(text, reply, each(1..12)), "}} > ")) == "whole: f"
+  expect receive(quote(with_reply(text, reply, each(1..12)), "}} > ")) == "whole: f"
 }
 
 test "closing braces that a narrow cut left on lines of their own don't hide the real one" {
   text = quote(rewrapped(random_block(0), 3, :log, [:join, :fold(24)]), "}} > ")
-  expect report_on(fold(refill(text, 75), 1)) == "whole: f"
+  expect receive(fold(refill(text, 75), 1)) == "whole: f"
 }

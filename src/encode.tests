@@ -1,7 +1,23 @@
+import random
 import system { FakeDisk }
-import ./decode { Decoder }
+import ./decode { receive }
 
 with Fs, Disk, FileInfo, FileControl = FakeDisk.new()
+
+// Writes a random file called f, and returns its block. `receive`, in decode.tests, takes it back.
+pub fn send(size: Int, take sending: Sending, edit rng: random.Rng) -> Text {
+  io.save("f", List.filled_by(size, _ => u8(rng.below(256))), durable: false)
+  var text = List<u8>()
+  encode(io.open("f"), "f", sending, lines => text.extend(lines))
+  text.utf8_lossy()
+}
+
+// A file of 4 full sections and part of another, so its block has sections 0 to 5.
+pub fn random_block(seed: Int, take sending: Sending = :plain) -> Text {
+  var rng = random.new(seed)
+  size = 4 * full_size + 1 + rng.below(full_size)
+  send(size, sending, edit rng)
+}
 
 // A program that has mapped a file into memory can change it like this, and so does /proc.
 test "a file whose bytes change, but not its size or its time, isn't passed off as encoded" {
@@ -54,9 +70,6 @@ test "whatever happens to a file, a block that's printed in full gives it back" 
     return
   }
 
-  Fs.files["message"] = text
-  var decoder = Decoder.new("out")
-  decoder.read(io.reader("message"))
-  decoder.finish((_, _, outcome) => expect outcome is :saved(_))
-  expect io.read("out/f") == sent
+  Fs.files["f"] = sent
+  expect receive(text) == "whole: f"
 }

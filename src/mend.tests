@@ -1,11 +1,9 @@
 // These tests send a file with spare lines, lose or falsify some lines, and decode the rest.
-import io
 import random
 import system { FakeDisk }
-import ./decode { Decoder }
-import ./encode { SpareCount }
+import ./decode { receive }
+import ./encode { SpareCount, send }
 import ./heading { Heading }
-import ./report
 import ./scanner { Scanner }
 import ./section { Section, line_of }
 
@@ -13,13 +11,12 @@ with Fs, Disk, FileInfo, FileControl = FakeDisk.new()
 
 data Line { block: BlockId, number: Number, payload: List<u8>, is_spare: Bool }
 
-// Writes a random file called f, and returns its lines.
-fn send(size: Int, spare_count: SpareCount, edit rng: random.Rng) -> List<Line> {
-  Fs.files["f"] = List.filled_by(size, _ => u8(rng.below(256)))
-  var text = List<u8>(), scanner = Scanner.new(), lines = List<Line>(), at = 0
-  encode.encode(io.open("f"), "f", :with_spares(spare_count), more => text.extend(more))
+// Sends a random file, and returns its lines.
+fn lines_sent(size: Int, spare_count: SpareCount, edit rng: random.Rng) -> List<Line> {
+  text = send(size, :with_spares(spare_count), edit rng)
+  var scanner = Scanner.new(), lines = List<Line>(), at = 0
   while at < text.size {
-    at += scanner.read(text[at..])
+    at += scanner.read(text.bytes[at..])
     if scanner.section() is some(Section { block, number, payload, is_spare }) {
       lines.push(Line { block, number, payload, is_spare })
     }
@@ -28,19 +25,11 @@ fn send(size: Int, spare_count: SpareCount, edit rng: random.Rng) -> List<Line> 
   lines
 }
 
-// Returns the report, and checks that f is saved exactly if it's called whole.
-fn receive(lines: [Line]) -> Text {
-  Fs.files["message"] = lines.flat_map((Line { block, number, payload, is_spare }) => {
-    copy line_of(Section { block, number, payload, is_spare }).bytes
-  })
-
-  io.remove("out/f")
-  var decoder = Decoder.new("out"), said = ""
-  decoder.read(io.reader("message"))
-  decoder.finish((id, heading, outcome) => said.add(report.line(id, heading, outcome)))
-  expect Fs.files.get("out/f") == if said.starts_with("whole") { Fs.files.get("f") } else { none }
-  said
+fn Line.text(self) -> Text {
+  line_of(Section { block: @block, number: @number, payload: @payload, is_spare: @is_spare })
 }
+
+fn report_on(lines: [Line]) -> Text { receive(lines.map(line => line.text()).join("")) }
 
 // Words some numbers as a report does.
 fn listed(numbers: [Int]) -> Text {
@@ -56,7 +45,8 @@ fn listed(numbers: [Int]) -> Text {
   text
 }
 
-// The ticket's rules, for a block whose heading arrives and whose sections are all true.
+// A plain model of the rules for spare lines in NOTES.md, for a block whose heading arrives and
+// whose sections are all true.
 fn expected_report(size: Int, sent: [Line], arrived: [Line]) -> Text {
   present = Set.of(arrived.filter(line => not line.is_spare).map(line => line.number))
   missing = List.filled_by(size.ceil_div(40), i => i + 1).filter(number => not present.has(number))
@@ -108,7 +98,7 @@ test "a block with spare lines agrees with a simple model" (
   is_shuffled: Bool,
 ) {
   var rng = random.new(seed)
-  sent = send(length.size, spare_count, edit rng)
+  sent = lines_sent(length.size, spare_count, edit rng)
   var arrived = copy sent
   for (edge, offset, mishap) in mishaps.first_items(10) {
     first = 200 * (edge % length.size.ceil_div(8000)) + 1
@@ -129,7 +119,7 @@ test "a block with spare lines agrees with a simple model" (
   }
 
   if is_shuffled { rng.shuffle(edit arrived) }
-  expect receive(arrived) == expected_report(length.size, sent, arrived)
+  expect report_on(arrived) == expected_report(length.size, sent, arrived)
 }
 
 test "if each group loses as many lines as it has spare ones, the file comes back" (
@@ -138,7 +128,7 @@ test "if each group loses as many lines as it has spare ones, the file comes bac
   spare_count: SpareCount,
 ) {
   var rng = random.new(seed)
-  sent = send(length.size, spare_count, edit rng)
+  sent = lines_sent(length.size, spare_count, edit rng)
   var arrived = copy sent[..1]
   for first in 1..=length.size.ceil_div(40) by 200 {
     var lines = sent.filter(line => first <= line.number < first + 200)
@@ -146,7 +136,7 @@ test "if each group loses as many lines as it has spare ones, the file comes bac
     arrived.extend(lines[spare_count..])
   }
 
-  expect receive(arrived).starts_with("whole: f")
+  expect report_on(arrived).starts_with("whole: f")
 }
 
 fn without(lines: [Line], first: Int, last: Int) -> List<Line> {
@@ -155,39 +145,39 @@ fn without(lines: [Line], first: Int, last: Int) -> List<Line> {
 
 test "a long gap is mended at its ends, if their groups have enough spare lines" {
   var rng = random.new(1)
-  sent = send(16_150, 50, edit rng)
-  expect receive(without(sent, 151, 250)) == "whole: f: rebuilt sections 151-250"
-  expect receive(without(sent, 150, 250)) == "damaged: f: missing sections 150-200"
-  expect receive(without(sent, 151, 251)) == "damaged: f: missing sections 201-251"
-  expect receive(without(sent, 151, 404)) == "damaged: f: missing sections 201-400"
+  sent = lines_sent(16_150, 50, edit rng)
+  expect report_on(without(sent, 151, 250)) == "whole: f: rebuilt sections 151-250"
+  expect report_on(without(sent, 150, 250)) == "damaged: f: missing sections 150-200"
+  expect report_on(without(sent, 151, 251)) == "damaged: f: missing sections 201-251"
+  expect report_on(without(sent, 151, 404)) == "damaged: f: missing sections 201-400"
 }
 
 test "with a wrong length or digest, a block is reported as if it had no spare lines" {
   var rng = random.new(1)
-  sent = send(8100, 2, edit rng)
+  sent = lines_sent(8100, 2, edit rng)
   (number, size) = each((1, 0), (1, 39), (1, 40), (1, 41), (203, 19), (203, 40), (204, 40))
   wrong = Line { ..sent[1], number, payload: List.filled(size, u8(0)) }
   arrived = without(without(without(sent, 2, 3), 202, 202), number, number) + [wrong]
-  expect receive(arrived) == "damaged: f: missing sections 2-3, 202"
+  expect report_on(arrived) == "damaged: f: missing sections 2-3, 202"
 
   // While there's still a gap, that's all that is listed.
-  expect receive(without(arrived, 4, 4)) == "damaged: f: missing sections 2-4"
+  expect report_on(without(arrived, 4, 4)) == "damaged: f: missing sections 2-4"
 }
 
 test "nothing is rebuilt with two headings that disagree" {
   var rng = random.new(1)
-  sent = send(100, 2, edit rng)
+  sent = lines_sent(100, 2, edit rng)
   rival = Line { ..sent[0], payload: Heading.new(100, [0; 16], "g").payload() }
-  expect receive(without(sent, 2, 2) + [rival])
+  expect report_on(without(sent, 2, 2) + [rival])
     == "damaged: f: missing section 2, and it has two headings that disagree"
 }
 
 test "a spare line is never used if no N gives its number for the file" {
   var rng = random.new(1)
-  sent = send(100, 1, edit rng)
+  sent = lines_sent(100, 1, edit rng)
   stray = Line { ..sent[4], number: each(51, 200, 201, 1 << 50) }
-  expect receive(without(sent, 2, 3) + [stray]) == "damaged: f: missing sections 2-3"
-  expect receive([stray] + without(sent, 2, 2)) == "whole: f: rebuilt section 2"
+  expect report_on(without(sent, 2, 3) + [stray]) == "damaged: f: missing sections 2-3"
+  expect report_on([stray] + without(sent, 2, 2)) == "whole: f: rebuilt section 2"
 }
 
 test "a heading that claims the largest size costs nothing to mend" {
@@ -203,5 +193,5 @@ test "a heading that claims the largest size costs nothing to mend" {
     Line { ..heading, number: last - 23 + j, payload: List.filled(40, u8(0)), is_spare: true }
   })
 
-  expect receive([heading] + spares) == "damaged: f: missing sections 1-{last - 24}"
+  expect report_on([heading] + spares) == "damaged: f: missing sections 1-{last - 24}"
 }
