@@ -1,6 +1,6 @@
 import sim
 import system { FakeDisk }
-import ./mail { Glued, Quote, QuoteMark, Width, fold, quote, refill }
+import ./mail { Glued, Quote, QuoteMark, Signed, Width, fold, quote, refill }
 import ./report
 import ./section { forged, full_size }
 import ./blocks { Blocks }
@@ -144,19 +144,6 @@ test "a prefix is dropped though a later wrap moved it, joined it to the data or
   expect receive(fold(quote(pieces, "Ann> "), 2)) == "whole: f"
 }
 
-// Each has both a symbol and a mark. An N stands for two digits that change from line to line.
-table Signed | prefix: Str {
-  name       | "Ann> "
-  initial    | "A>"
-  full_name  | "Zoë Lee | "
-  entity     | "&gt; "
-  chat       | "[12:N] <ann> "
-  log        | "2027-01-06T09:N:00Z\tann\t"
-  numbered   | "N: "
-  time       | "12:N "
-  date       | "2027-01-06 12:03:N "
-}
-
 type Rewrap = fold(Width) | refill(Width) | join | join_with_spaces | windows
 
 test "no change of line breaks matters, before a prefix is added or after" (
@@ -251,11 +238,7 @@ fn expect_whole_unless_too_long(text: Str, chunk_size: Int? = none) {
 
 // Cuts the lines, gives each piece a prefix, and then changes the line breaks again.
 fn rewrapped(lines: Str, width: Width, style: Signed, rewraps: [Rewrap]) -> Text {
-  var text = ""
-  for i, line in "Here it is:\n{fold(lines, width)}".lines() {
-    text.add("{style.prefix.replace("N", (i % 60).zero_pad(2))}{line}\n")
-  }
-
+  var text = quote("Here it is:\n{fold(lines, width)}", style.prefix)
   for rewrap in rewraps.first_items(4) {
     text = match rewrap {
       :fold(columns) => fold(text, columns)

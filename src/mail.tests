@@ -21,26 +21,44 @@ pub fn refill(text: Str, width: Int) -> Text {
   filled
 }
 
-// An N in the prefix stands for the line's number.
+// In the prefix, %n stands for the line's number, and %M for a minute, which always has two digits.
 pub fn quote(text: Str, prefix: Str) -> Text {
   var quoted = ""
-  for i, line in text.lines() { quoted.add("{prefix.replace("N", "{i}")}{line}\n") }
+  for i, line in text.lines() {
+    quoted.add("{prefix.replace("%n", "{i}").replace("%M", (i % 60).zero_pad(2))}{line}\n")
+  }
+
   quoted
 }
 
-pub table Quote | prefix: Str {
-  plain         | "> "
-  tight         | ">"
-  name          | "Ann> "
-  initial       | "  A>"
-  accented      | "Zoë> "
-  full_name     | "Ann Lee | "
-  chat          | "[12:N] <ann> "
-  log           | "2027-01-06T09:N:00Z\tann\t"
-  numbered      | "  N\t"
-  comment       | "rem "
-  question      | "? "
+// A signed prefix has both a symbol and a mark, and always as many digits. NOTES.md lets any wrap
+// follow such a one. `accented` isn't counted, since `fold` above changes an ë that it cuts, which
+// leaves too little of that name to tell it from data.
+pub table Quote | prefix: Str                   | is_signed: Bool {
+  plain         | "> "                          | false
+  tight         | ">"                           | false
+  comment       | "rem "                        | false
+  question      | "? "                          | false
+  numbered      | "  %n\t"                      | false
+  unpadded_chat | "[12:%n] <ann> "              | false
+  unpadded_log  | "2027-01-06T09:%n:00Z\tann\t" | false
+  accented      | "Zoë> "                       | false
+  name          | "Ann> "                       | true
+  initial       | "A>"                          | true
+  indented      | "  A>"                        | true
+  initials      | " JD> "                       | true
+  speaker       | "<bo> "                       | true
+  full_name     | "Ann Lee | "                  | true
+  accented_full | "Zoë Lee | "                  | true
+  entity        | "&gt; "                       | true
+  chat          | "[12:%M] <ann> "              | true
+  log           | "2027-01-06T09:%M:00Z\tann\t" | true
+  minute        | "%M: "                        | true
+  time          | "12:%M "                      | true
+  date          | "2027-01-06 12:03:%M "        | true
 }
+
+pub type Signed = Quote where it.is_signed
 
 // These have no symbols, and some are also found in a prefix that has.
 pub table QuoteMark | text: Str {
@@ -61,7 +79,7 @@ pub table Glued | prefix: Str {
   word          | "Ann"
   query         | "?"
   digit         | "Q1"
-  counted       | "N:to"
+  counted       | "%n:to"
 }
 
 pub type Width = Int where 1 <= it <= 90

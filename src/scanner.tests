@@ -189,16 +189,9 @@ test "a piece of a line may have just the outer part of the prefix" (
   expect scan(quote(fold(quote(text_of(sections), inner.prefix), width), outer.prefix)) == sections
 }
 
-type Reply = plain | tight | name | initials | speaker
-type Handling = quote(Reply) | refill(Width) | fold(Width)
-
-table prefix_of(reply: Reply) -> Str {
-  :plain    => "> "
-  :tight    => ">"
-  :name     => "Ann> "
-  :initials => " JD> "
-  :speaker  => "<bo> "
-}
+// The scanner alone can follow these through any wrap that doesn't cut their names in two.
+type ShortQuote = Quote where it is :plain | :tight | :name | :initials | :speaker
+type Handling = quote(ShortQuote) | refill(Width) | fold(Width)
 
 fn count_names(text: Str) -> Int { text.count("Ann>") + text.count("JD>") + text.count("bo>") }
 
@@ -209,7 +202,7 @@ test "a block survives a thread of replies" (seed: u32, thread: List<Handling>, 
   for step in thread.first_items(8) {
     names = count_names(text)
     text = match step {
-      :quote(reply) => quote(text, prefix_of(reply))
+      :quote(style) => quote(text, style.prefix)
       :refill(width) => refill(text, width)
       :fold(width) => fold(text, width)
     }
@@ -238,7 +231,7 @@ test "a reply in the middle of a cut line is left out" {
     ("> ", "ok"),
     ("> > ", "> What's this, then?"),
     ("Ann> ", "\nBo> Thanks\n"),
-    ("[12:N] <ann> ", "[12:30] <bo> lol"),
+    ("[12:%n] <ann> ", "[12:30] <bo> lol"),
     ("> ", "> No, thanks!"),
     ("", "Ann — Today at 12:03"),
   )
