@@ -19,6 +19,8 @@ pub fn random_block(seed: Int, take sending: Sending = :plain) -> Text {
   send(size, sending, edit rng)
 }
 
+pub type DataSection = Int where 1 <= it <= 5  // of such a block
+
 // A program that has mapped a file into memory can change it like this, and so does /proc.
 test "a file whose bytes change, but not its size or its time, isn't passed off as encoded" {
   Fs.files["f"] = copy "before".bytes

@@ -83,3 +83,21 @@ pub table Glued | prefix: Str {
 }
 
 pub type Width = Int where 1 <= it <= 90
+
+pub type Rewrap = fold(Width) | refill(Width) | join | join_with_spaces | windows
+
+// Cuts the lines, gives each piece a prefix, and then changes the line breaks again.
+pub fn rewrapped(lines: Str, width: Width, style: Signed, rewraps: [Rewrap]) -> Text {
+  var text = quote("Here it is:\n{fold(lines, width)}", style.prefix)
+  for rewrap in rewraps.first_items(4) {
+    text = match rewrap {
+      :fold(columns) => fold(text, columns)
+      :refill(columns) => refill(text, columns)
+      :join => text.lines().join("")
+      :join_with_spaces => text.lines().join(" ")
+      :windows => text.lines().join("\r\n")
+    }
+  }
+
+  text
+}
