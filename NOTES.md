@@ -1,6 +1,11 @@
 # Notes
 These are the rules that must always hold, and the others that neither SPEC.md nor README.md gives.
-There are no open questions.
+
+## Open question
+Should this be mended, or listed as a limit? Rule 2 fails in a rare case that the limits below don't
+cover. The lines are quoted with a mark that has a `}`, cut so that a section's own `}` is a piece
+by itself, given a prefix such as `Zoë Lee | ` and wrapped again. The next section may then be lost,
+and is reported as missing. src/quoting.tests has an example, and the cause.
 
 ## Rules that must always hold
 1. A saved file has exactly the bytes that were sent. Quote marks, changed line breaks and false

@@ -107,6 +107,19 @@ test "a quote mark loses nothing if it's added after the other edits, or both be
   expect_whole_unless_too_long(quote(text, after.text), Int(chunk_size) + 1)
 }
 
+// Whether NOTES.md lets a section be lost if the text gets this mark and is wrapped again. It does
+// if the prefix has the mark too. It also does if dozens of pieces have a closing brace among them,
+// since any of those may end the section, and that takes too many guesses.
+fn is_past_a_limit(mark: QuoteMark, style: Signed, text: Str) -> Bool {
+  is_in_prefix = mark.text.bytes.any(byte => not byte.is_space() and style.prefix.bytes.has(byte))
+  has_too_many_closers = mark.text.has('}') and text.count("\n") > 150
+  is_in_prefix or has_too_many_closers
+}
+
+// This is in no prefix, and stands in for a mark that's past a limit, so that the rest is still
+// tried.
+const safe_mark = "# "
+
 test "a quote mark that the prefix lacks loses nothing if it's added between two wraps" (
   seed: u32,
   width: Width,
@@ -115,12 +128,8 @@ test "a quote mark that the prefix lacks loses nothing if it's added between two
   mark: QuoteMark,
   last_width: Width,
 ) {
-  is_shared = mark.text.bytes.any(byte => not byte.is_space() and style.prefix.bytes.has(byte))
-
-  // Any closing brace may end the section, and narrow cuts give too many to try them all.
   text = rewrapped(random_block(seed), width, style, rewraps)
-  is_too_many = mark.text.has('}') and text.count("\n") > 150
-  quoted = quote(text, if is_shared or is_too_many { "# " } else { mark.text })
+  quoted = quote(text, if is_past_a_limit(mark, style, text) { safe_mark } else { mark.text })
   expect_whole_unless_too_long(fold(refill(quoted, 75), last_width))
 }
 
@@ -141,6 +150,15 @@ test "a wrapped quote mark may make one place in the data look just like the pre
     edited = "{name}> {start}{mark}{end.first_bytes(3)}{prefix}{end.last_bytes(end.size - 3)}"
     expect receive(block.replace(line, edited)) == "whole: f"
   }
+}
+
+// This breaks rule 2 in NOTES.md, which has it as an open question. The second look finds section 0
+// at its real end, and the scanner finds it again at a later quote mark. The prefix before that
+// mark is then forgotten, though section 1 needs it. Until that's mended, this shows that the loss
+// is reported, and a long search with --for can meet it in the tests above.
+test "a section that's lost behind a closing brace used as a quote mark is listed" {
+  text = rewrapped(quote(random_block(0), "}} > "), 52, :accented_full, [:refill(52)])
+  expect receive(text) == "damaged: f: missing section 1"
 }
 
 test "closing braces that a narrow cut left on lines of their own don't hide the real one" {

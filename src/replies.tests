@@ -29,6 +29,8 @@ fn with_reply(text: Str, reply: Str, place: Int) -> Text {
   lines[..at].join("") + reply + lines[at..].join("")
 }
 
+// A narrower cut leaves dozens of pieces, and with a reply among those, NOTES.md lets a section be
+// lost because it takes too many guesses.
 type WideCut = Width where it >= 20
 
 test "any reply is dropped from a cut line, whenever the lines were quoted" (
@@ -96,7 +98,7 @@ test "a quote mark before the cuts doesn't hide which lines lack the prefix" (
   remarks: List<Remark>,
 ) {
   pieces = quote(fold(fold(quote(random_block(seed), mark.text), widths.0), widths.1), style.prefix)
-  reply = reply_of(remarks.first_items(3).filter(remark => remark != :number))
+  reply = reply_of(remarks.first_items(3))
   expect_whole_unless_too_long(pieces.replace("\n", "\n{reply}"))
 }
 
