@@ -9,26 +9,26 @@ import ./heading { Heading, digest_of }
 import ./mail { fold, quote }
 import ./section { forged }
 
-const note =
+const memo =
   "Meet me by the old clock at noon, and bring the blue umbrella. Tell nobody, not even Bo.\n"
 
 // This was worked out from the format's description, with Python's hashlib, zlib and base64.
-const note_lines: List<Text> = [
-  `{0,?J,EBVn000000000C7bCzAzrwJfcNNiMEr9TyoXSJ6fsJ7LvCPo88t}`,
-  `{1,?J,EBvVNHGdlIgflhOnlJ6LN86ZrH21MI6ZMiu1LJ21sIwZsA21LIodlhO8i21dq}`,
-  `{2,?J,EBwNsHu1vi6flhoTVHe1VIg9uHgTrhexlF6FrI21sIw9SH7nr86XSJ23a0dIR}`,
-  `{3,?J,EBwFwHgxldozs2lFhH4t}`,
+const memo_lines: List<Text> = [
+  `{0,prt5jVn000000000C7bCzAzrwJfcNNiMEr9TyoVNIgzsJ7Lv4S3?Gt}`,
+  `{1,prt5jvVNHGdlIgflhOnlJ6LN86ZrH21MI6ZMiu1LJ21sIwZsA21LIodlhO9raPpb}`,
+  `{2,prt5jwNsHu1vi6flhoTVHe1VIg9uHgTrhexlF6FrI21sIw9SH7nr86XSJ22z8xMA}`,
+  `{3,prt5jwFwHgxldozs2p0HyYz}`,
 ]
 
-const note_block = note_lines.join("\n") + "\n"
+const memo_block = joined(memo_lines)
 
 fn with_tool(scene: fn()) {
-  scenarios.run(main, autostart: false, files: [("docs/note.txt", note)], scene)
+  scenarios.run(main, autostart: false, files: [("docs/memo.txt", memo)], scene)
 }
 
 test "a file is encoded under its name, without its folder" with scenarios {
   with_tool(() => {
-    expect run_command("encode docs/note.txt") == CommandResult { stdout: note_block }
+    expect run_command("encode docs/memo.txt") == CommandResult { stdout: memo_block }
   })
 }
 
@@ -56,7 +56,7 @@ test "what can't be encoded is reported" with scenarios {
 
 test "a reader that goes away ends the tool with 141" with scenarios {
   with_tool(() => {
-    process = start_command("encode docs/note.txt")
+    process = start_command("encode docs/memo.txt")
     process.close_output()
     expect process.wait_for_exit(1m) == 141
   })
@@ -70,35 +70,35 @@ fn damaged(line: Str) -> CommandResult {
 
 test "a file is recovered from a reply" with scenarios {
   with_tool(() => {
-    quoted = note_lines.map(line => "> {line.first_bytes(15)}\n> {line.last_bytes(line.size - 15)}")
+    quoted = memo_lines.map(line => "> {line.first_bytes(15)}\n> {line.last_bytes(line.size - 15)}")
     expect decode_text("Ann wrote:\n> Here it is.\n{quoted.join("\n\nReally?\n")}\nThanks!")
-      == CommandResult { stdout: "whole: note.txt\n" }
-    expect read_file("out/note.txt") == note
+      == CommandResult { stdout: "whole: memo.txt\n" }
+    expect read_file("out/memo.txt") == memo
   })
 }
 
 test "a block may be spread over several messages, and goes in the current folder" with scenarios {
   with_tool(() => {
-    write_file("first", note_lines[2..].join("\n"))
-    write_file("last", note_lines[1])
-    expect run_command("decode first - last", input: note_lines[0])
-      == CommandResult { stdout: "whole: note.txt\n" }
-    expect read_file("note.txt") == note
+    write_file("first", memo_lines[2..].join("\n"))
+    write_file("last", memo_lines[1])
+    expect run_command("decode first - last", input: memo_lines[0])
+      == CommandResult { stdout: "whole: memo.txt\n" }
+    expect read_file("memo.txt") == memo
   })
 }
 
 test "missing sections are listed, and no file is written" with scenarios {
   with_tool(() => {
     for (kept, report) in [
-      ("012", "note.txt: missing section 3"),
-      ("02", "note.txt: missing sections 1, 3"),
-      ("0", "note.txt: missing sections 1-3"),
-      ("123", "block 3793dffd: missing section 0, and any after 3"),
-      ("2", "block 3793dffd: missing sections 0, 1, and any after 2"),
+      ("012", "memo.txt: missing section 3"),
+      ("02", "memo.txt: missing sections 1, 3"),
+      ("0", "memo.txt: missing sections 1-3"),
+      ("123", "block 7305cca2: missing section 0, and any after 3"),
+      ("2", "block 7305cca2: missing sections 0, 1, and any after 2"),
     ] {
-      text = kept.bytes.map(digit => note_lines[digit - '0']).join("\n")
+      text = kept.bytes.map(digit => memo_lines[digit - '0']).join("\n")
       expect decode_text(text) == damaged(report)
-      expect read_file("out/note.txt") is none
+      expect read_file("out/memo.txt") is none
     }
   })
 }
@@ -114,15 +114,15 @@ test "text with no block, and a message that can't be read" with scenarios {
 
 test "a file that's there is never replaced, and the same one isn't saved twice" with scenarios {
   with_tool(() => {
-    write_file("out/note.txt", note.replace("noon", "five"))
-    write_file("out/3793dffd-note.txt/inner", "a folder has the next name")
+    write_file("out/memo.txt", memo.replace("noon", "five"))
+    write_file("out/7305cca2-memo.txt/inner", "a folder has the next name")
     for _ in 0..2 {
-      expect decode_text(note_block)
-        == CommandResult { stdout: "whole: note.txt: saved as 3793dffd-2-note.txt\n" }
+      expect decode_text(memo_block)
+        == CommandResult { stdout: "whole: memo.txt: saved as 7305cca2-2-memo.txt\n" }
     }
 
-    expect read_file("out/note.txt") == note.replace("noon", "five")
-    expect read_file("out/3793dffd-2-note.txt") == note
+    expect read_file("out/memo.txt") == memo.replace("noon", "five")
+    expect read_file("out/7305cca2-2-memo.txt") == memo
   })
 }
 
@@ -179,22 +179,22 @@ test "a section that's too long, or a forged repeat, can't touch another's bytes
     expect decode_text(first + forged(1, "howdy")) == CommandResult { stdout: "whole: f\n" }
     expect read_file("out/f") == "hello"
 
-    // The forged block has a slot to spare for section 3, right before the note's.
-    spare = forged(1, "a") + "{note_lines[1]}\n" + forged(2, "b") + note_block
+    // The forged block has a slot to spare for section 3, right before the memo's.
+    spare = forged(1, "a") + "{memo_lines[1]}\n" + forged(2, "b") + memo_block
     expect decode_text(spare + forged(3, "x".repeat(279))) == CommandResult {
       exit_code: 1,
-      stdout: "damaged: block 00000001: missing section 0, and any after 3\nwhole: note.txt\n",
+      stdout: "damaged: block 00000001: missing section 0, and any after 3\nwhole: memo.txt\n",
     }
 
-    expect read_file("out/note.txt") == note
+    expect read_file("out/memo.txt") == memo
   })
 }
 
 test "a name can't lead out of the folder" with scenarios {
   with_tool(() => {
-    expect decode_text(forged_heading("../docs/note.txt", 2, "ha") + forged(1, "ha"))
-      == CommandResult { stdout: "whole: _._docs_note.txt\n" }
-    expect read_file("out/_._docs_note.txt") == "ha" and read_file("docs/note.txt") == note
+    expect decode_text(forged_heading("../docs/memo.txt", 2, "ha") + forged(1, "ha"))
+      == CommandResult { stdout: "whole: _._docs_memo.txt\n" }
+    expect read_file("out/_._docs_memo.txt") == "ha" and read_file("docs/memo.txt") == memo
   })
 }
 
@@ -261,25 +261,25 @@ test "two blocks with their lines mixed up agree with a simple model" (fates: Fa
 test "if one file can't be saved, the blocks before it are still reported" with scenarios {
   with_tool(() => {
     main_host().edit_disk(disk => disk.denied.push("out/f"))
-    expect decode_text(note_block + forged_heading("f", 0, "")) == CommandResult {
+    expect decode_text(memo_block + forged_heading("f", 0, "")) == CommandResult {
       exit_code: 2,
-      stdout: "whole: note.txt\n",
+      stdout: "whole: memo.txt\n",
       stderr: "armor: \"out/f\": access is denied\n",
     }
   })
 }
 
 test "whatever fails, a file is saved whole or not at all" with scenarios {
-  with_tool(() => check_all_or_nothing("decode --into docs/out", input: note_block))
+  with_tool(() => check_all_or_nothing("decode --into docs/out", input: memo_block))
 }
 
 test "two runs that save under one name act as if one ran after the other" with scenarios {
-  other = each(copy note_block, forged_heading("note.txt", 2, "ha") + forged(1, "ha"))
+  other = each(copy memo_block, forged_heading("memo.txt", 2, "ha") + forged(1, "ha"))
   with_tool(() => {
     check_concurrent(
       "decode --into out",
       "decode --into out",
-      first_input: note_block,
+      first_input: memo_block,
       second_input: other,
     )
   })
@@ -312,13 +312,13 @@ test "just the listed sections are resent, in order and once each" with scenario
 test "the list in a report fetches the lines that mend its block" with scenarios {
   with_tool(() => {
     write_file("f", List.filled_by(40_001, i => u8(i % 251)))
-    lines = run_command("encode f").stdout.lines().map(line => "{line}\n")
-    arrived = (lines[..1] + lines[2..799] + lines[803..1001]).join("")
+    lines = run_command("encode f").stdout.lines()
+    arrived = joined(lines[..1] + lines[2..799] + lines[803..1001])
     list = "1, 799-802, 1001"
     expect decode_text(arrived) == damaged("f: missing sections {list}")
 
     resent = run_command("encode f --only '{list}'").stdout
-    expect resent == (lines[1..2] + lines[799..803] + lines[1001..]).join("")
+    expect resent == joined(lines[1..2] + lines[799..803] + lines[1001..])
     expect decode_text(arrived + resent) == CommandResult { stdout: "whole: f\n" }
   })
 }
@@ -330,7 +330,7 @@ test "a bad list is refused before anything is printed" with scenarios {
       ("0, 2-1", "has a range that runs backward"),
       ("1, 3-4", "has a number past the last section, which is 3"),
     ] {
-      expect run_command("encode docs/note.txt --only '{list}'")
+      expect run_command("encode docs/memo.txt --only '{list}'")
         == CommandResult { exit_code: 2, stderr: "armor: --only {complaint}\n" }
     }
   })
@@ -344,7 +344,7 @@ test "a block with only spare lines is reported, and they aren't taken for secti
   })
 }
 
-const gate_note = """
+const note = """
   Meet at the north gate at nine.
   Bring the blue folder and both keys.
   The code is 4417.
@@ -352,8 +352,8 @@ const gate_note = """
 
   """
 
-// These are the ticket's lines for it, with two spare ones.
-const gate_lines: List<Text> = [
+// Its block, under the name note.txt and with two spare lines.
+const note_lines: List<Text> = [
   `{0,nyww4wh000000000kPLN9Lt4t4DZdSUX9gktZoXSJ6fsJ7LvqGU8ql}`,
   `{1,nyww4vVNHGdlhGdlJ6LN86XSjODp86JLJ6flhGdlIoNsHexadO9PIojlJ6LCD,CB}`,
   `{2,nyww4wflhoTVHe1oIwTnHG8lhgXn869SJ6lliwFXjuxaF6LN86BSH6fliGBos,Fs}`,
@@ -365,9 +365,8 @@ const gate_lines: List<Text> = [
 
 test "spare lines follow the sections, and then the heading comes again" with scenarios {
   with_tool(() => {
-    write_file("note.txt", gate_note)
-    expect run_command("encode note.txt --spare 2")
-      == CommandResult { stdout: gate_lines.join("\n") + "\n" }
+    write_file("note.txt", note)
+    expect run_command("encode note.txt --spare 2") == CommandResult { stdout: joined(note_lines) }
   })
 }
 
@@ -402,7 +401,7 @@ test "the groups end after each 200 sections, and an empty file has none" with s
 test "a bad number of spare lines is refused, and so are both options together" with scenarios {
   with_tool(() => {
     for options in ["0", "51", "-1", "two", "''", "", "2 --only 1"] {
-      result = run_command("encode docs/note.txt --spare {options}")
+      result = run_command("encode docs/memo.txt --spare {options}")
       expect result.exit_code == 2 and result.stdout == "" and result.stderr.contains("--spare")
     }
   })
@@ -410,17 +409,17 @@ test "a bad number of spare lines is refused, and so are both options together" 
 
 test "lost sections are rebuilt from spare lines that were cut and quoted" with scenarios {
   with_tool(() => {
-    quoted = quote(fold(gate_lines[2] + "\n" + gate_lines[4..].join("\n"), 30), "> > ")
+    quoted = quote(fold(joined(note_lines[2..3] + note_lines[4..]), 30), "> > ")
     expect decode_text("Ann wrote:\n{quoted}Did it arrive?\n")
       == CommandResult { stdout: "whole: note.txt: rebuilt sections 1, 3\n" }
-    expect read_file("out/note.txt") == gate_note
+    expect read_file("out/note.txt") == note
   })
 }
 
 test "spare lines from different sendings and messages work together" with scenarios {
   with_tool(() => {
     write_file("note.txt", "My own note.\n")
-    write_file("first.eml", joined([gate_lines[0], gate_lines[4], gate_lines[0]]))
+    write_file("first.eml", joined([note_lines[0], note_lines[4], note_lines[0]]))
     write_file("second.eml", joined([
       `Two more:`,
       `Bo> {s50,nyww4ZPYrq0qjbjsTey?YibbwFAse0S21AfWhIL6XXf,4WUPCssih1lWLuGVEvsY}`,
@@ -431,7 +430,7 @@ test "spare lines from different sendings and messages work together" with scena
       stdout: "whole: note.txt: saved as 13b6ad93-note.txt: rebuilt sections 1-3\n",
     }
 
-    expect read_file("13b6ad93-note.txt") == gate_note and read_file("note.txt") == "My own note.\n"
+    expect read_file("13b6ad93-note.txt") == note and read_file("note.txt") == "My own note.\n"
   })
 }
 
@@ -481,13 +480,13 @@ test "false spare lines spoil nothing, and true ones need a heading" with scenar
       ]),
     }
 
-    expect read_file("out/a.txt") is none and read_file("out/b.txt") == gate_note
+    expect read_file("out/a.txt") is none and read_file("out/b.txt") == note
   })
 }
 
 test "a chosen name takes the place of a file's own" with scenarios {
   with_tool(() => {
-    write_file("draft7.tmp", gate_note)
+    write_file("draft7.tmp", note)
     expect run_command("encode draft7.tmp --name 'café plan.txt'", input: "not this\n")
       == CommandResult {
         stdout: joined([
@@ -518,10 +517,10 @@ test "a chosen name is used as given, and cut to 255 bytes" with scenarios {
 }
 
 test "a name that's empty or has a slash is refused, even past the cut" with scenarios {
-  file = each("docs/note.txt", "-")
+  file = each("docs/memo.txt", "-")
   with_tool(() => {
-    for name in ["", "/", "docs/note.txt", "a".repeat(255) + "/"] {
-      result = run_command("encode {file} --name '{name}'", input: gate_note)
+    for name in ["", "/", "docs/memo.txt", "a".repeat(255) + "/"] {
+      result = run_command("encode {file} --name '{name}'", input: note)
       expect result.exit_code == 2 and result.stdout == ""
       expect result.stderr.contains("--name can't be empty or have a /")
     }
@@ -532,14 +531,14 @@ test "piped bytes are encoded under the chosen name, and a file of that name is 
     with scenarios {
   with_tool(() => {
     write_file("note.txt", "My own note.\n")
-    expect run_command("encode - --name note.txt", input: gate_note)
-      == CommandResult { stdout: gate_lines[..4].join("\n") + "\n" }
-    expect run_command("encode - --name note.txt --spare 2", input: gate_note)
-      == CommandResult { stdout: gate_lines.join("\n") + "\n" }
-    expect run_command("encode - --only '3-, 0' --name note.txt", input: gate_note)
-      == CommandResult { stdout: joined([gate_lines[0], gate_lines[3]]) }
+    expect run_command("encode - --name note.txt", input: note)
+      == CommandResult { stdout: joined(note_lines[..4]) }
+    expect run_command("encode - --name note.txt --spare 2", input: note)
+      == CommandResult { stdout: joined(note_lines) }
+    expect run_command("encode - --only '3-, 0' --name note.txt", input: note)
+      == CommandResult { stdout: joined([note_lines[0], note_lines[3]]) }
     expect read_file("note.txt") == "My own note.\n"
-    expect file_paths() == ["docs/note.txt", "note.txt"]
+    expect file_paths() == ["docs/memo.txt", "note.txt"]
   })
 }
 
@@ -583,7 +582,7 @@ test "a pipe gives the same lines and refusals as a file, which may be called -"
 test "a list that goes past the end of a pipe is refused before anything is printed"
     with scenarios {
   with_tool(() => {
-    expect run_command("encode - --only '0, 4'", input: gate_note) == CommandResult {
+    expect run_command("encode - --only '0, 4'", input: note) == CommandResult {
       exit_code: 2,
       stderr: "armor: --only has a number past the last section, which is 3\n",
     }
@@ -593,17 +592,17 @@ test "a list that goes past the end of a pipe is refused before anything is prin
 test "nothing is printed or left behind if piped bytes fill the disk" with scenarios {
   with_tool(() => {
     main_host().edit_disk(disk => { disk.free_bytes = 50 })
-    result = run_command("encode -", input: gate_note)
+    result = run_command("encode -", input: note)
     expect result.exit_code == 2 and result.stdout == ""
     expect result.stderr.ends_with("the disk is full\n")
-    expect file_paths() == ["docs/note.txt"]
+    expect file_paths() == ["docs/memo.txt"]
   })
 }
 
 test "pipes that are open at once stay apart, and a kill leaves no file behind" with scenarios {
   with_tool(() => {
     runs = List.filled_by(3, _ => start_command("encode - --name note.txt"))
-    inputs: List<Text> = [note, gate_note, "a secret that never ends"]
+    inputs: List<Text> = [memo, note, "a secret that never ends"]
     for i, process in runs { process.type_bytes(inputs[i].bytes[..10]) }
     for process in runs {
       expect process.wait_for_exit(1s) is none and process.stdout() == ""
@@ -617,9 +616,9 @@ test "pipes that are open at once stay apart, and a kill leaves no file behind" 
       expect process.wait_for_exit(1m) == 0
     }
 
-    expect runs[0].stdout() == note_block
-    expect runs[1].stdout() == gate_lines[..4].join("\n") + "\n"
-    expect file_paths() == ["docs/note.txt"]
+    expect runs[0].stdout() == run_command("encode docs/memo.txt --name note.txt").stdout
+    expect runs[1].stdout() == joined(note_lines[..4])
+    expect file_paths() == ["docs/memo.txt"]
   })
 }
 
@@ -737,14 +736,14 @@ test "a signed reply or a long sentence is dropped from a line that was quoted a
     "What is this?\nBob",
     "I could not open this one on my laptop yesterday, so could you please send it to me once more",
   )
-  lines = fold(quote(joined(numbers_lines), "> "), 60).lines().map(line => "{line}\n")
-  with_tool(() => expect_numbers_from((lines[..3] + ["{reply}\n"] + lines[3..]).join("")))
+  lines = fold(quote(joined(numbers_lines), "> "), 60).lines()
+  with_tool(() => expect_numbers_from(joined(lines[..3] + [reply] + lines[3..])))
 }
 
 test "a reply doesn't stand in for the piece of a line that's lost" with scenarios {
-  reply = "\nWhat is this?\n\nThanks,\nBob\n\n"
-  lines = fold(joined(numbers_lines), 60).lines().map(line => "{line}\n")
-  message = (lines[..5] + [copy reply] + lines[5..11] + [copy reply] + lines[12..]).join("")
+  reply = "\nWhat is this?\n\nThanks,\nBob\n"
+  lines = fold(joined(numbers_lines), 60).lines()
+  message = joined(lines[..5] + [reply] + lines[5..11] + [reply] + lines[12..])
   with_tool(() => {
     expect decode_text(message) == damaged("numbers.txt: missing section 5")
     expect read_file("out/numbers.txt") is none
