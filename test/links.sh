@@ -77,3 +77,17 @@ for target in numbers.txt mine missing inner; do
     rm "$folder/375a7724-numbers.txt"
   done
 done
+
+# Nor is a relative one.
+mkdir out
+ln -s ../victim out/numbers.txt
+"$PROGRAM" decode docs/block.txt --into out | grep -q '^whole: numbers.txt: saved as '
+test ! -e victim
+
+# Piped bytes may wait in /tmp, but that doesn't stop a link there from being followed.
+links=$(mktemp -d /tmp/armor.XXXXXX)
+trap 'rm -r "$links"' EXIT
+ln -s /proc "$links/away"
+code=0
+"$PROGRAM" decode "$links/away/version" 2> complaint || code=$?
+test "$code $(cat complaint)" = '1 armor: no block was found'

@@ -85,13 +85,6 @@ for edit in cat 'sort -r' 'sed p' "fold -w 40 | cat -n" "fold -w 40 | sed 's/^/s
 done
 is_damaged "sed '/^{[345],/d; /^{s2,/d'" 'missing sections 3-5'
 
-# A link that has the file's name isn't followed.
-rm -rf out
-mkdir out
-ln -s ../victim out/photo.jpg
-"$PROGRAM" decode block --into out | grep -q '^whole: photo.jpg: saved as '
-test ! -e victim
-
 # Output that can't be written is trouble like any other.
 for command in 'encode photo.jpg' 'decode block --into out'; do
   code=0
@@ -124,11 +117,3 @@ for input in '- <&-' '- < .' '- 0> /dev/null' fifo; do
     exit 1
   fi
 done
-
-# Piped bytes may wait in /tmp, but that doesn't stop a link there from being followed.
-links=$(mktemp -d /tmp/armor.XXXXXX)
-trap 'rm -r "$links"' EXIT
-ln -s /proc "$links/away"
-code=0
-"$PROGRAM" decode "$links/away/version" 2> complaint || code=$?
-test "$code $(cat complaint)" = '1 armor: no block was found'
