@@ -2,12 +2,11 @@
 import server/scenarios { CommandResult, read_file }
 import /src/mail { fold, quote }
 import /src/main { damaged, decode_text, with_tool }
-import ./samples { joined, memo, memo_lines, numbers_lines }
+import ./samples { forty, hundred, hundred_lines, joined, memo, memo_lines }
 
-// The message has the block in `numbers_lines`.
-fn expect_numbers_from(message: Str) {
+fn expect_numbers_from(message: Str, contents: Str = hundred) {
   expect decode_text(message) == CommandResult { stdout: "whole: numbers.txt\n" }
-  expect read_file("out/numbers.txt") == List.filled_by(100, i => "{i + 1}\n").join("")
+  expect read_file("out/numbers.txt") == contents
 }
 
 test "lines may be quoted, cut, given a time and rewrapped" with scenarios {
@@ -78,6 +77,20 @@ test "lines whose name was rewrapped may be quoted with a closing brace" with sc
   with_tool(() => expect_numbers_from(message))
 }
 
+test "a prefix that ends in a closing brace may be rewrapped" with scenarios {
+  message = joined([
+    `Ann Lee } {0,j1saloz000000000n?INWSJBKPcIIiPf6pPzxoXVIg9NjObsJ7Lva6SXM`,
+    `Ann Lee } 0} Ann Lee }`,
+    `{1,j1salM4ablpU2MdaBdpw2Mjac0pX2M4t2M4T2M4u2M4U2M4v2M4V2M4w2`,
+    `Ann Lee } M6FJuNO} Ann Lee }`,
+    `{2,j1salMjabElabEnabM0abM4abM8abMbabMdabMfabMhabMjabMlabMnab`,
+    `Ann Lee } U2hhIFV} Ann Lee }`,
+    `{3,j1sallpUbdpUblpUbtpUB0pUBdpUBlpUBtpUc0pUcdpvb0Q,3u3a}`,
+  ])
+
+  with_tool(() => expect_numbers_from(message, forty))
+}
+
 test "sections that are lost from lines quoted with a closing brace are listed" with scenarios {
   message = joined([
     `} Ann Lee> {0,97JiBud100000000nZENTWlxxaPjRoDzc5u12 Ann Lee>`,
@@ -114,16 +127,45 @@ test "a signed reply or a long sentence is dropped from a line that was quoted a
     "What is this?\nBob",
     "I could not open this one on my laptop yesterday, so could you please send it to me once more",
   )
-  lines = fold(quote(joined(numbers_lines), "> "), 60).lines()
+  lines = fold(quote(joined(hundred_lines), "> "), 60).lines()
   with_tool(() => expect_numbers_from(joined(lines[..3] + [reply] + lines[3..])))
+}
+
+test "a reply of one word is dropped, though its speaker's name differs only in its digits"
+    with scenarios {
+  message = joined([
+    `<guest12> {0,j1saloz000000000n?INWSJBKPcIIiPf6pPzxoXVIg9NjObsJ7Lva6SXM`,
+    `<guest12> 0}`,
+    `<guest12> {1,j1salM4ablpU2MdaBdpw2Mjac0pX2M4t2M4T2M4u2M4U2M4v2M4V2M4w2`,
+    `<guest34> thanks`,
+    `<guest12> M6FJuNO}`,
+    `<guest12> {2,j1salMjabElabEnabM0abM4abM8abMbabMdabMfabMhabMjabMlabMnab`,
+    `<guest12> U2hhIFV}`,
+    `<guest12> {3,j1sallpUbdpUblpUbtpUB0pUBdpUBlpUBtpUc0pUcdpvb0Q,3u3a}`,
+  ])
+
+  with_tool(() => expect_numbers_from(message, forty))
 }
 
 test "a reply doesn't stand in for the piece of a line that's lost" with scenarios {
   reply = "\nWhat is this?\n\nThanks,\nBob\n"
-  lines = fold(joined(numbers_lines), 60).lines()
+  lines = fold(joined(hundred_lines), 60).lines()
   message = joined(lines[..5] + [reply] + lines[5..11] + [reply] + lines[12..])
   with_tool(() => {
     expect decode_text(message) == damaged("numbers.txt: missing section 5")
     expect read_file("out/numbers.txt") is none
+  })
+}
+
+test "talk that looks like a section isn't a block" with scenarios {
+  message = joined([
+    `> int f() { return {1,2,3}; }`,
+    `> {0,ThisLooksQuiteLikeOne00}`,
+    `Did you forget the file?`,
+  ])
+
+  with_tool(() => {
+    expect decode_text(message)
+      == CommandResult { exit_code: 1, stderr: "armor: no block was found\n" }
   })
 }

@@ -3,13 +3,8 @@ import random
 import server/scenarios {
   CommandResult, main_host, read_file, run_command, start_command, write_file,
 }
-import /src/main { with_tool }
+import /src/main { file_paths, with_tool }
 import ./samples { joined, memo, note, note_lines }
-
-// Lists every file on the machine. The fake disk remembers removed ones, under keys with a NUL.
-fn file_paths() -> List<Text> {
-  main_host().edit_disk(disk => disk.files.keys()).filter(key => not key.has(0)).sorted()
-}
 
 test "piped bytes are named stdin, and may be anything or nothing" with scenarios {
   with_tool(() => {

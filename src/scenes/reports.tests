@@ -1,9 +1,9 @@
 // What decode says of the blocks that it finds, whole or damaged.
 import random
 import server/scenarios { CommandResult, read_file, read_file_bytes, run_command, write_file }
-import /src/main { damaged, decode_text, with_tool }
+import /src/main { damaged, decode_text, file_paths, with_tool }
 import /src/section { forged }
-import ./samples { forged_heading, memo, memo_block, memo_lines }
+import ./samples { forged_heading, joined, memo, memo_block, memo_lines }
 
 // What becomes of one of the eight lines of two blocks.
 type Fate = sent | quoted | cut | repeated | garbled | dropped
@@ -156,5 +156,36 @@ test "two blocks with their lines mixed up agree with a simple model" (fates: Fa
       expect read_file_bytes("out/f{f}")
         == if expected[f].starts_with("whole") { some(bytes) } else { none }
     }
+  })
+}
+
+test "each damaged block of a message is reported with its own reason" with scenarios {
+  message = joined([
+    `{0,fC4Qogz000000000n?INWSJBKPcIIiPf6pPzxOBpIW9vAODxJc2FJKr}`,
+    `{1,fC4QoE4ablpU2MdaBdpw2Mjac0pX2M4t2M4T2M4u2M4U2M4v2M4V2M4w2M5aX5VP}`,
+    `{2,fC4QoEjabElabEnabM0abM4abM8abMbabMdabMfabMhabMjabMlabMnabU17zr5Y}`,
+    `{3,fC4QodpUbdpUblpUbtpUB0pUBdpUBlpUBtpUc0pUcdpvbbGATIf}`,
+    `{0,6vV2toz000000000n?INWSJBKPcIIiPf6pPzxOBWhG1tHgdsJ7Lvt1fZ8d}`,
+    `{1,6vV2tM4ablpU2MdaBdpw2Mjac0pX2M4t2M4T2M4u2M4U2M4v2M4V2M4w2MKwyv3?}`,
+    `{2,6vV2tM4abElabEnabM0abM4abM8abMbabMdabMfabMhabMjabMlabMnabU3kcjHD}`,
+    `{3,6vV2tlpUbdpUblpUbtpUB0pUBdpUBlpUBtpUc0pUcdpvb0PlQ1pp}`,
+    `{0,XP1sHgz000000000n?INWSJBKPcIIiPf6pPzxO9PJo5rAODxJAraXzv}`,
+    `{1,XP1sHE4ablpU2MdaBdpw2Mjac0pX2M4t2M4T2M4u2M4U2M4v2M4V2M4w2M7KZPj6}`,
+    `{2,XP1sHEjabElabEnabM0abM4abM8abMbabMdabMfabMhabMjabMlabMnabU3ex0rf}`,
+    `{3,XP1sHdpUbdpUblpUbtpUB0pUBdpUBlpUBtpUc0pUcdpvb0PuY,zx}`,
+    `{0,XP1sHgz000000000n?INWSJBKPcIIiPf6pPzxoZvi6FuAODxJ047Jld}`,
+  ])
+
+  with_tool(() => {
+    expect run_command("decode", input: message) == CommandResult {
+      exit_code: 1,
+      stdout: joined([
+        "damaged: short.txt: its length isn't the one in its heading",
+        "damaged: swapped.txt: its contents don't match the digest in its heading",
+        "damaged: rival.txt: it has two headings that disagree",
+      ]),
+    }
+
+    expect file_paths() == ["docs/memo.txt"]
   })
 }

@@ -1,7 +1,7 @@
 // Sending just some sections again, with --only.
 import server/scenarios { CommandResult, run_command, write_file }
-import /src/main { damaged, decode_text, with_tool }
-import ./samples { joined, numbered_lines }
+import /src/main { damaged, decode_text, file_paths, with_tool }
+import ./samples { forty, forty_lines, joined, numbered_lines }
 
 test "just the listed sections are resent, in order and once each" with scenarios {
   resent = joined([
@@ -44,5 +44,32 @@ test "a bad list is refused before anything is printed" with scenarios {
       expect run_command("encode docs/memo.txt --only '{list}'")
         == CommandResult { exit_code: 2, stderr: "armor: --only {complaint}\n" }
     }
+  })
+}
+
+test "if --only is given twice, the last one counts" with scenarios {
+  with_tool(() => {
+    write_file("docs/numbers.txt", forty)
+    expect run_command("encode docs/numbers.txt --only 1 --only 2")
+      == CommandResult { stdout: joined([forty_lines[2]]) }
+  })
+}
+
+test "a line that's resent under another name doesn't join its block" with scenarios {
+  with_tool(() => {
+    write_file("first.eml", joined(forty_lines[..2] + forty_lines[3..]))
+    write_file("second.eml", joined([
+      `{2,FJLPZ3jabElabEnabM0abM4abM8abMbabMdabMfabMhabMjabMlabMnabU3?Y4PO}`,
+    ]))
+
+    expect run_command("decode first.eml second.eml") == CommandResult {
+      exit_code: 1,
+      stdout: joined([
+        "damaged: numbers.txt: missing section 2",
+        "damaged: block f469d855: missing sections 0, 1, and any after 2",
+      ]),
+    }
+
+    expect file_paths() == ["docs/memo.txt", "first.eml", "second.eml"]
   })
 }

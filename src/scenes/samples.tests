@@ -37,8 +37,20 @@ pub const note_lines: List<Text> = [
   `{0,nyww4wh000000000kPLN9Lt4t4DZdSUX9gktZoXSJ6fsJ7LvqGU8ql}`,
 ]
 
-// The block of numbers.txt, which is the output of `seq 100`.
-pub const numbers_lines: List<Text> = [
+// The output of `seq 40`, and its block under the name numbers.txt.
+pub const forty = List.filled_by(40, i => "{i + 1}\n").join("")
+
+pub const forty_lines: List<Text> = [
+  `{0,j1saloz000000000n?INWSJBKPcIIiPf6pPzxoXVIg9NjObsJ7Lva6SXM0}`,
+  `{1,j1salM4ablpU2MdaBdpw2Mjac0pX2M4t2M4T2M4u2M4U2M4v2M4V2M4w2M6FJuNO}`,
+  `{2,j1salMjabElabEnabM0abM4abM8abMbabMdabMfabMhabMjabMlabMnabU2hhIFV}`,
+  `{3,j1sallpUbdpUblpUbtpUB0pUBdpUBlpUBtpUc0pUcdpvb0Q,3u3a}`,
+]
+
+// The output of `seq 100`, and its block under the same name.
+pub const hundred = List.filled_by(100, i => "{i + 1}\n").join("")
+
+pub const hundred_lines: List<Text> = [
   `{0,97JiBud100000000nZENTWlxxaPjRoDzc5u12oXVIg9NjObsJ7LvT?PrHl}`,
   `{1,97JiBU4ablpU2MdaBdpw2Mjac0pX2M4t2M4T2M4u2M4U2M4v2M4V2M4w2M5iMn0?}`,
   `{2,97JiBUjabElabEnabM0abM4abM8abMbabMdabMfabMhabMjabMlabMnabU1GoBtR}`,
