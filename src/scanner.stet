@@ -109,7 +109,7 @@ pub fn Scanner.section(self) -> Section? {
   if @has_section { @readings.section() } else { none }
 }
 
-// Returns the draft that that section is in.
+// Returns the draft that holds the section that the last `read` stopped at.
 pub fn Scanner.closed_draft(self) -> read Draft? {
   if @has_section { @readings.closed_draft() } else { none }
 }
